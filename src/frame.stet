@@ -1,0 +1,33 @@
+// The sampling frame: the census unit's own list of every village, and the region that it's in.
+import csv
+
+pub data Region { name: Text, villages: List<Text> }
+
+pub type FrameError = no_villages | repeated_village(code: Text)
+
+pub FrameError is Shown {
+  fn text(self) -> LogLine {
+    match self {
+      :no_villages => "it lists no villages"
+      :repeated_village(code) => "the village {code} is listed twice"
+    }
+  }
+}
+
+type Cell = Text where not it.is_empty(), "can't be blank"
+data Row is csv.Csv { region: Cell, village: Cell }
+
+// Reads CSV with the columns region and village, and returns the regions in order of name.
+pub fn parse(text: Str) -> List<Region> {
+  rows = csv.decode<Row>(text, ',', csv.RecordOptions { trim_cells: true })
+  if rows.is_empty() { fail FrameError.no_villages }
+
+  var codes = Set<Text>(), regions = Map<Text, Region>()
+  for row in rows {
+    if not codes.add(row.village) { fail FrameError.repeated_village(row.village) }
+    edit region = regions.get_or_insert(row.region, Region { name: row.region, villages: [] })
+    region.villages.push(row.village)
+  }
+
+  regions.values().sorted_by(region => region.name[..])
+}

@@ -1,0 +1,68 @@
+// How alike two holders' names are, allowing for case, accents, word order, initials and typos.
+import text_search
+import unicode
+
+pub type Percent = Int where 0 <= it <= 100
+
+// An initial fits many names, so it's worth less than the word in full.
+const initial_likeness = 80
+
+pub type Name { words: List<List<Char>>, unspaced: Text }
+
+pub fn Name.new(written: Str) -> Name {
+  words = plain_words(written)
+  Name { words: words.map(word => word.char_list()), unspaced: words.join("") }
+}
+
+// Splits text at spaces and punctuation, and drops its case and accents.
+pub fn plain_words(text: Str) -> List<Text> {
+  folded = text_search.fold(unicode.nfkc(text))
+  unicode
+    .split_where(folded, c => c.is_space() or unicode.is_punctuation_or_symbol(c))
+    .filter(word => not word.is_empty())
+    .map(word => Text(word))
+}
+
+// Pairs each word of either name with the closest word of the other, and takes the average. Every
+// word weighs the same, so that a long surname can't make two relatives look like one person.
+pub fn likeness(a: Name, b: Name) -> Percent {
+  if a.words.is_empty() or b.words.is_empty() { return 0 }
+  if a.unspaced == b.unspaced { return 100 }
+
+  var best_in_a = List.filled(a.words.size, 0), best_in_b = List.filled(b.words.size, 0)
+  for i, one in a.words {
+    for j, other in b.words {
+      percent = word_likeness(one, other)
+      best_in_a[i] = max(best_in_a[i], percent)
+      best_in_b[j] = max(best_in_b[j], percent)
+    }
+  }
+
+  (best_in_a.sum() + best_in_b.sum()) / (a.words.size + b.words.size)
+}
+
+fn word_likeness(a: [Char], b: [Char]) -> Percent {
+  if a == b { return 100 }
+  if min(a.size, b.size) == 1 and a[0] == b[0] { return initial_likeness }
+
+  longer = max(a.size, b.size)
+  percent = 100 * (longer - edit_distance(a, b)) / longer
+
+  // Unrelated words have a few letters in common by chance.
+  if percent < 50 { 0 } else { percent }
+}
+
+// The fewest characters to insert, delete or replace to turn one word into the other.
+fn edit_distance(a: [Char], b: [Char]) -> Int {
+  var row = List.filled_by(b.size + 1, j => j)
+  for i, one in a {
+    var diagonal = replace(edit row[0], i + 1)
+    for j, other in b {
+      replaced = diagonal + if one == other { 0 } else { 1 }
+      diagonal = row[j + 1]
+      row[j + 1] = min(replaced, min(row[j], diagonal) + 1)
+    }
+  }
+
+  row[b.size]
+}

@@ -1,0 +1,41 @@
+fn alike(a: Str, b: Str) -> Int { likeness(Name(a), Name(b)) }
+
+test "case, accents, punctuation, spacing and word order don't matter" {
+  expect alike("José Núñez", "NUNEZ, Jose") == 100
+  expect alike("Anna van der Meer", "Anna\u{a0}Vandermeer") == 100
+  expect alike("Олена Коваль", "КОВАЛЬ ОЛЕНА") == 100
+  expect alike("राम कुमार", "कुमार राम") == 100
+}
+
+test "a typo, an initial or a middle name costs a little" {
+  expect alike("Jan Kowalski", "Jan Kowalsky") == 93
+  expect alike("Jan Kowalski", "J. Kowalski") == 90
+  expect alike("Jan Kowalski", "Jan Piotr Kowalski") == 80
+}
+
+test "a shared surname is only half of a name" {
+  expect alike("Piotr Wojciechowski", "Ewa Wojciechowski") == 50
+}
+
+test "a blank name is like no other, even another blank one" {
+  expect alike("", "") == 0 and alike(" - ", "Jan") == 0
+}
+
+test "it doesn't matter which name comes first" (a: Text, b: Text) {
+  expect alike(a, b) == alike(b, a)
+}
+
+fn plain_distance(a: [Char], b: [Char]) -> Int {
+  if a.is_empty() or b.is_empty() { return a.size + b.size }
+  replaced = plain_distance(a[1..], b[1..]) + if a[0] == b[0] { 0 } else { 1 }
+  min(replaced, 1 + min(plain_distance(a[1..], b), plain_distance(a, b[1..])))
+}
+
+type Letter = Char where it is 'a'..='c'
+type ShortWord = List<Letter> where it.size <= 6
+
+test "the edit distance is what its definition gives" (a: ShortWord, b: ShortWord) {
+  one: List<Char> = a.map(letter => letter)
+  other: List<Char> = b.map(letter => letter)
+  expect edit_distance(one, other) == plain_distance(one, other)
+}

@@ -1,0 +1,87 @@
+// Scores the evidence that two holdings are one farm, out of 100 points.
+import ./holding { Hectares, Holding }
+import ./names { Name, Percent }
+
+// Identical parcels are enough for a link, since an owner and a tenant may register the same farm.
+// A name and a size aren't enough if the parcels differ, since a village has namesakes.
+const parcel_points = 55
+const name_points = 30
+const size_points = 15
+
+// A missing fact is weaker than one that agrees, and stronger than one that doesn't.
+const unknown_parcel_points = 20
+const unknown_size_points = 5
+
+pub const near_miss_score = 40
+pub const link_score = 55
+pub const sure_score = 80
+
+// A holding, prepared for comparing.
+pub type Profile { parcels: Set<Text>, name: Name, hectares: Hectares? }
+
+// How well each fact agrees, or none if either register lacks it.
+pub data Evidence { parcels: Percent?, name: Percent, size: Percent? }
+
+// Prepares one register's list of a village. A parcel that it gives to several holdings, such as a
+// common pasture or a placeholder, identifies none of them and is left out.
+pub fn profiles(holdings: [Holding]) -> List<Profile> {
+  claim result.size == holdings.size
+
+  var holders = Map<Text, Int>()
+  for holding in holdings {
+    for parcel in parcel_keys(holding) { holders.increment(parcel) }
+  }
+
+  holdings.map(holding => Profile {
+    parcels: parcel_keys(holding).filter(parcel => holders.get(parcel) == 1),
+    name: Name(holding.holder else ""),
+    hectares: holding.hectares,
+  })
+}
+
+fn parcel_keys(holding: Holding) -> Set<Text> {
+  Set.of(holding.parcels.map(parcel => parcel_key(parcel)).filter(key => not key.is_empty()))
+}
+
+// "AB-012/3" and "ab 12.3" are one parcel, but "12/3" and "1/23" aren't.
+fn parcel_key(written: Str) -> Text {
+  names.plain_words(written).map(part => without_leading_zeros(part)).join("/")
+}
+
+fn without_leading_zeros(part: Str) -> Text {
+  if part.bytes.all(byte => byte == '0') { "0" } else { part[part.skip(0, "0")..] }
+}
+
+// Returns none unless the pair scores at least enough for a near miss.
+pub fn compare(a: Profile, b: Profile) -> Evidence? {
+  // Names are slow to compare, and most pairs would fall short even with the same name.
+  at_best = Evidence { parcels: parcel_agreement(a, b), name: 100, size: size_agreement(a, b) }
+  if at_best.score() < near_miss_score { return none }
+
+  found = Evidence { ..at_best, name: names.likeness(a.name, b.name) }
+  if found.score() < near_miss_score { none } else { found }
+}
+
+// The share of both holdings' parcels that the other one has too.
+fn parcel_agreement(a: Profile, b: Profile) -> Percent? {
+  if a.parcels.is_empty() or b.parcels.is_empty() { return none }
+  in_common = a.parcels.count(parcel => b.parcels.has(parcel))
+  100 * 2 * in_common / (a.parcels.size + b.parcels.size)
+}
+
+// The smaller size as a share of the larger. Registers write 0 for a size that they don't know.
+fn size_agreement(a: Profile, b: Profile) -> Percent? {
+  (one, other) = (try a.hectares, try b.hectares)
+  if one == 0.0 or other == 0.0 { return none }
+  ratio = min(one, other) / max(one, other)
+  (100.0 * ratio).round().to_int(0, 100) else panic("the smaller size is at most the larger")
+}
+
+pub fn Evidence.score(self) -> Int {
+  parcels = @parcels.map(percent => parcel_points * percent / 100) else unknown_parcel_points
+  size = @size.map(percent => above_half(percent, size_points)) else unknown_size_points
+  parcels + above_half(@name, name_points) + size
+}
+
+// Neighbors' names and sizes often agree by half, so points only begin there.
+fn above_half(agreement: Percent, points: Percent) -> Int { points * max(agreement - 50, 0) / 50 }

@@ -1,0 +1,49 @@
+fn farm(holder: Str, hectares: Hectares?, parcels: [Text]) -> Holding {
+  Holding { id: "1", holder: Text(holder), hectares, parcels: copy parcels }
+}
+
+fn score(a: Holding, b: Holding) -> Int? {
+  compare(profiles([a])[0], profiles([b])[0]).map(found => found.score())
+}
+
+fn ana() -> Holding { farm("Ana Petrova", 4.0, ["12/1", "12/2"]) }
+
+test "a farm that agrees in everything scores 100" {
+  expect score(ana(), farm("PETROVA Ana", 4.0, ["012-2", "12.1", "12/1"])) == 100
+}
+
+test "the same parcels under a tenant's name are a doubtful link" {
+  expect score(ana(), farm("Boris Iliev", 4.0, ["12/1", "12/2"])) == 70
+  expect score(ana(), farm("Boris Iliev", 1.0, ["12/1", "12/2"])) == link_score
+}
+
+test "a namesake on other parcels is a near miss at most" {
+  expect score(ana(), farm("Ana Petrova", 4.0, ["1/21"])) == 45
+  expect score(ana(), farm("Ana Petrova", 2.0, ["1/21"])) is none
+}
+
+test "with no parcels, a link takes both the name and the size" {
+  expect score(ana(), farm("Ana Petrova", 4.0, [])) == 65
+  expect score(ana(), farm("Ana Petrova", 1.0, ["-"])) == 50
+  expect score(ana(), farm("Boris Petrova", 4.0, [])) is none
+}
+
+test "a size of 0 is unknown, and two blank entries aren't one farm" {
+  expect score(ana(), farm("Ana Petrova", 0.0, ["12/1", "12/2"])) == 90
+  expect score(farm("", 0.0, []), farm("", 0.0, [])) is none
+  expect score(Holding { id: "1" }, Holding { id: "1" }) is none
+}
+
+test "a common pasture links nobody" {
+  land = profiles([farm("Ana Petrova", 1.0, ["99"]), farm("Boris Iliev", 1.0, ["099"])])
+  subsidy = profiles([farm("Vera Koleva", 1.0, ["99"])])
+  expect land.all(owner => compare(owner, subsidy[0]) is none)
+}
+
+test "any two holdings score the same either way round" (a: Holding, b: Holding) {
+  expect score(a, b) == score(b, a)
+}
+
+test "a name can't add more than a perfect one, so it's safe to skip" (found: Evidence) {
+  expect 0 <= found.score() <= Evidence { ..found, name: 100 }.score() <= 100
+}

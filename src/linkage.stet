@@ -1,0 +1,87 @@
+// Decides which holdings of a village are the same farm in both registers.
+import ./evidence { Evidence, link_score }
+import ./holding { Holding }
+
+// Two holdings, by their positions in the land list and the subsidy list.
+pub data Pair { land: Size, subsidy: Size, evidence: Evidence }
+
+// A pair that isn't a link is a near miss.
+pub fn Pair.is_link(self) -> Bool { @evidence.score() >= link_score }
+
+pub type Linkage {
+  pub readonly land: List<Holding>,
+  pub readonly subsidy: List<Holding>,
+  pub readonly pairs: List<Pair>,
+}
+  claim every pair in @pairs { pair.land < @land.size and pair.subsidy < @subsidy.size }
+
+  // Each holding is linked at most once.
+  claim @pairs.all_distinct(pair => pair.land) and @pairs.all_distinct(pair => pair.subsidy)
+
+pub fn link(land_list: [Holding], subsidy_list: [Holding]) -> Linkage {
+  claim is_permutation(result.land, land_list) and is_permutation(result.subsidy, subsidy_list)
+
+  // Ties go to the lowest ids, and not to whichever holding a server happened to send first.
+  land = land_list.sorted_by(holding => holding.id[..])
+  subsidy = subsidy_list.sorted_by(holding => holding.id[..])
+
+  var ranked = candidates(land, subsidy)
+  ranked.sort_by_int(pair => -pair.evidence.score())
+  Linkage { pairs: one_to_one(ranked), land, subsidy }
+}
+
+fn candidates(land: [Holding], subsidy: [Holding]) -> List<Pair> {
+  claim every pair in result { pair.land < land.size and pair.subsidy < subsidy.size }
+
+  (owners, claimants) = (evidence.profiles(land), evidence.profiles(subsidy))
+  var pairs = List<Pair>()
+  for i, owner in owners {
+    for j, claimant in claimants {
+      found = evidence.compare(owner, claimant) else continue
+      pairs.push(Pair { land: i, subsidy: j, evidence: found })
+    }
+  }
+
+  pairs
+}
+
+// Goes down the ranking, and keeps each pair whose holdings are both still free.
+fn one_to_one(ranked: [Pair]) -> List<Pair> {
+  claim every pair in result { ranked.has(pair) }
+  claim result.all_distinct(pair => pair.land) and result.all_distinct(pair => pair.subsidy)
+
+  // A candidate is only passed over if one of its holdings is in a pair that was kept.
+  claim every pair in ranked {
+    any chosen in result { chosen.land == pair.land or chosen.subsidy == pair.subsidy }
+  }
+
+  var kept = List<Pair>(), taken_land = Set<Int>(), taken_subsidy = Set<Int>()
+  for at, pair in ranked {
+    invariant every i in taken_land {
+      any chosen in kept { chosen.land == i }
+    }
+
+    invariant every j in taken_subsidy {
+      any chosen in kept { chosen.subsidy == j }
+    }
+
+    invariant every done in ranked[..at] {
+      taken_land.has(done.land) or taken_subsidy.has(done.subsidy)
+    }
+
+    if taken_land.has(pair.land) or taken_subsidy.has(pair.subsidy) { continue }
+    taken_land.add(pair.land)
+    taken_subsidy.add(pair.subsidy)
+    kept.push(pair)
+  }
+
+  kept
+}
+
+pub fn Linkage.link_count(self) -> Size {
+  claim result <= @land.size and result <= @subsidy.size
+
+  proof pigeonhole_in_range(@pairs, pair => pair.land, 0, @land.size)
+  proof pigeonhole_in_range(@pairs, pair => pair.subsidy, 0, @subsidy.size)
+  @pairs.count(pair => pair.is_link())
+}

@@ -1,0 +1,26 @@
+// How many farms are on both lists, and on only one.
+import ./linkage { Linkage }
+
+pub data Tally { both: Size = 0, land_only: Size = 0, subsidy_only: Size = 0 }
+
+pub fn of_village(found: Linkage) -> Tally {
+  claim result.both == found.pairs.count(pair => pair.is_link())
+  claim result.both + result.land_only == found.land.size
+  claim result.both + result.subsidy_only == found.subsidy.size
+
+  both = found.link_count()
+  Tally { both, land_only: found.land.size - both, subsidy_only: found.subsidy.size - both }
+}
+
+pub fn pooled(tallies: [Tally]) -> Tally {
+  Tally {
+    both: tallies.sum(each => each.both),
+    land_only: tallies.sum(each => each.land_only),
+    subsidy_only: tallies.sum(each => each.subsidy_only),
+  }
+}
+
+// The number of distinct farms.
+pub fn Tally.seen(self) -> Int { @both + @land_only + @subsidy_only }
+
+pub fn Tally.shorter_list(self) -> Int { @both + min(@land_only, @subsidy_only) }

@@ -1,0 +1,36 @@
+// Made-up villages for the other tests.
+import ./holding { Holding }
+import ./listing { Page, Reading }
+import ./register { Fetched }
+import ./survey { Village }
+
+// The farms with these numbers, as a register lists them. Each has a parcel of its own.
+pub fn farms(id_prefix: Str, from: Int, to: Int) -> List<Holding> {
+  List.filled_by(to - from, i => Holding {
+    id: "{id_prefix}{from + i}",
+    holder: "Ana Petrova",
+    parcels: ["{from + i}"],
+  })
+}
+
+pub fn complete(holdings: [Holding]) -> Fetched {
+  var reading = Reading("V")
+  page = Page { village: "V", total: holdings.size, holdings: copy holdings }
+  :complete(list) = reading.add(page) else panic("there's no next page")
+  :complete(list)
+}
+
+pub fn village_of(code: Str, land: [Holding], subsidy: [Holding]) -> Village {
+  Village { code, finding: survey.examine(complete(land), complete(subsidy)) }
+}
+
+pub fn village(code: Str, both: Int, land_only: Int, subsidy_only: Int) -> Village {
+  land_size = land_only + both
+  village_of(code, farms("L", 0, land_size), farms("S", land_only, land_size + subsidy_only))
+}
+
+// A village whose subsidy list couldn't be read.
+pub fn half_read(code: Str, land_size: Int) -> Village {
+  land = complete(farms("L", 0, land_size))
+  Village { code, finding: survey.examine(land, :incomplete("it timed out", 0)) }
+}

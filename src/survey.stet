@@ -1,0 +1,58 @@
+// What was found in the villages of a region's sample, and which of them count.
+import ./estimate { Basis, Outcome }
+import ./linkage { Linkage }
+import ./register { Fetched }
+import ./tally { Tally }
+
+pub data Village { code: Text, finding: Finding }
+pub type Finding = counted(Linkage) | left_out(reasons: List<Text>, farms_seen: Size)
+
+pub data Survey { region: Text, all_villages: Size, drawn: List<Village> }
+  where drawn.size <= all_villages
+
+pub fn examine(land: Fetched, subsidy: Fetched) -> Finding {
+  // A village counts when both its lists were read completely, and only then.
+  claim (result is :counted(_)) == (land is :complete(_) and subsidy is :complete(_))
+  claim if result is :counted(found) and land is :complete(owners) and subsidy is :complete(paid) {
+    is_permutation(found.land, owners.holdings) and is_permutation(found.subsidy, paid.holdings)
+  }
+
+  if land is :complete(owners) and subsidy is :complete(paid) {
+    return :counted(linkage.link(owners.holdings, paid.holdings))
+  }
+
+  var reasons = List<Text>()
+  if land is :incomplete(reason, _) { reasons.push("land register: {reason}") }
+  if subsidy is :incomplete(reason, _) { reasons.push("subsidy register: {reason}") }
+  :left_out(reasons, max(received(land), received(subsidy)))
+}
+
+fn received(fetched: Fetched) -> Size {
+  match fetched {
+    :complete(list) => list.holdings.size
+    :incomplete(_, count) => count
+  }
+}
+
+// Returns one for each village that counts.
+pub fn Survey.tallies(self) -> List<Tally> {
+  claim result.size == @drawn.count(village => village.finding is :counted(_))
+
+  @drawn.filter_map(village => {
+    if village.finding is :counted(found) { tally.of_village(found) } else { none }
+  })
+}
+
+pub fn Survey.basis(self) -> Basis {
+  tallies = @tallies()
+  Basis {
+    tally: tally.pooled(tallies),
+    counted_villages: tallies.size,
+    all_villages: @all_villages,
+    farms_left_out: @drawn.sum(village => {
+      if village.finding is :left_out(_, farms_seen) { farms_seen } else { 0 }
+    }),
+  }
+}
+
+pub fn Survey.outcome(self) -> Outcome { estimate.of_region(@basis()) }

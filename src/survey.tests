@@ -1,0 +1,27 @@
+import ./examples { half_read, village }
+
+fn north(drawn: [Village]) -> Survey { Survey { region: "North", all_villages: 4, drawn } }
+
+test "the villages that count are pooled, and a half-read one adds to no tally" {
+  expect north([village("A", 5, 2, 1), half_read("B", 9), village("C", 4, 0, 3)]).basis() == Basis {
+    tally: Tally { both: 9, land_only: 2, subsidy_only: 4 },
+    counted_villages: 2,
+    all_villages: 4,
+    farms_left_out: 9,
+  }
+}
+
+test "a village with no farms counts" {
+  expect north([village("A", 10, 0, 0), village("B", 0, 0, 0)]).outcome() is :estimated(farms)
+    and farms.total() == 20
+}
+
+test "an estimate below what a half-read village showed is withheld" {
+  expect north([village("A", 10, 0, 0), half_read("B", 31)]).outcome()
+    == :withheld(:below_farms_seen)
+}
+
+test "each list that failed gives its reason" {
+  expect examine(:incomplete("no answer", 3), :incomplete("404", 5)) is :left_out(reasons, 5)
+    and reasons == ["land register: no answer", "subsidy register: 404"]
+}

@@ -1,16 +1,26 @@
 // farms sample FRAME --seed TEXT
+// farms estimate FRAME --seed TEXT
 //
 // Estimates how many farms are in neither the land register nor the subsidy register.
 import cli
 import csv
 import io
+import tasks
 import ./frame { Region }
+import ./register { Register }
+import ./report
 import ./sample { SampleSize }
+import ./survey { Survey, Village }
+
+// Each register gets no more than this many calls at a time.
+const villages_at_once = 4
 
 // Estimates how many farms are on neither of two registers. FRAME is a CSV file of all villages,
-// with the columns region and village.
+// with the columns region and village. LAND_URL and SUBSIDY_URL say where the registers are, and
+// LAND_TOKEN and SUBSIDY_TOKEN hold their tokens, if they need any.
 type Command =
-  | sample(frame: cli.File, Draw)  // print the villages that would be surveyed
+  | sample(frame: cli.File, Draw)    // print the villages that would be surveyed
+  | estimate(frame: cli.File, Draw)  // survey those villages, and print the report
 
 data Draw {
   seed: Text,                   // the same seed always draws the same villages
@@ -45,9 +55,32 @@ fn print_sample(regions: [Region], draw: Draw) -> u8 {
   0
 }
 
+fn survey_region(region: Region, draw: Draw, land: Register, subsidy: Register) -> Survey {
+  codes = sample.draw(region.villages, draw.seed, draw.per_region)
+  lists = tasks.map(codes, max_tasks: villages_at_once, code => {
+    tasks.all(() => land.fetch(code), () => subsidy.fetch(code))
+  })
+
+  // Linking waits until the calls are over, since a large village could make them time out.
+  drawn = List.filled_by(codes.size, i => {
+    Village { code: codes[i], finding: survey.examine(lists[i].0, lists[i].1) }
+  })
+
+  Survey { region: region.name, all_villages: region.villages.size, drawn }
+}
+
+fn print_estimate(regions: [Region], draw: Draw) -> u8 {
+  (land, subsidy) = (register.land(), register.subsidy()) catch e { fail Failure.bad_input("{e}") }
+  surveys = regions.map(region => survey_region(region, draw, land, subsidy))
+  print(report.render(draw.seed, surveys))
+
+  if report.warnings(surveys).is_empty() { 0 } else { io.report(1, "farms: see the warnings") }
+}
+
 fn run(command: Command) -> u8 {
   match command {
     :sample(file, draw) => print_sample(read_frame(file), draw)
+    :estimate(file, draw) => print_estimate(read_frame(file), draw)
   }
 }
 

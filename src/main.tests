@@ -1,12 +1,61 @@
-// These tests run the real main on a simulated machine.
-import server/scenarios { CommandResult, run_command, write_file }
+// These tests run the real main against two fake registers, on a simulated network and clock.
+import json
+import server/scenarios {
+  Behavior, CommandResult, FakeResponse, PeerRequest, Peers, checkpoint, peer_address, run_command,
+  set_peer, set_peer_behavior, write_file,
+}
+import ./examples
+import ./listing { Page }
 
 with scenarios
 
 const frame_csv = "region,village\nNorth,N1\nNorth,N2\nNorth,N3\nNorth,N4\nSouth,S1\n"
+const estimate_command = "estimate frame.csv --seed 2027 --per-region 2"
+
+// In each village, 9 farms are on both lists, 4 only have land and 5 only have a subsidy. Each list
+// takes two pages.
+shared type Registers {
+  cut_short: Text = "",  // This village's subsidy list loses its last holding.
+}
+
+Registers is Peers {
+  fn respond(edit self, request: PeerRequest) -> FakeResponse {
+    expect request.route == ["GET", "holdings"]
+    village = request.query.get("village") else return FakeResponse { status: 400 }
+    expect village is "N2" | "N4" | "S1"  // Only the sample is ever asked for.
+
+    is_land = request.peer == "land"
+    expect request.header("authorization") == if is_land { none } else { "Bearer placeholder" }
+
+    all = if is_land { examples.farms("L", 0, 13) } else { examples.farms("S", 4, 18) }
+    end = if not is_land and village == @cut_short { all.size - 1 } else { all.size }
+    page = if request.query.has("cursor") {
+      Page { village, total: all.size, holdings: copy all[10..end] }
+    } else {
+      Page { village, total: all.size, holdings: copy all[..10], next: "10" }
+    }
+
+    FakeResponse { body: json.encode(page) }
+  }
+}
+
+with Peers = Registers {}
 
 fn with_tool(scene: fn()) {
-  scenarios.run(main, autostart: false, files: [("frame.csv", frame_csv)], scene)
+  settings: [Str] = [
+    "LAND_URL={peer_address("land")}",
+    "SUBSIDY_URL={peer_address("subsidy")}",
+    "SUBSIDY_TOKEN=placeholder",
+  ]
+  files: [(Str, [u8])] = [("frame.csv", frame_csv)]
+  scenarios.run(main, autostart: false, settings: settings, files: files, scene)
+}
+
+// The lines of a report that are about this region, with one space between their cells.
+fn rows_for(region: Str, printed: Str) -> List<Text> {
+  printed.lines()
+    .map(line => line.words().list().join(" "))
+    .filter(line => line.starts_with(region))
 }
 
 test "sample prints the draw, and takes all of a small region" {
@@ -27,5 +76,66 @@ test "a bad frame or command line exits with 2" {
     expect run_command("sample missing.csv --seed 1").exit_code == 2
     expect run_command("sample frame.csv").exit_code == 2
     expect run_command("sample frame.csv --seed 1 --per-region 0").exit_code == 2
+  })
+}
+
+test "a register's address has to be set" {
+  scenarios.run(main, autostart: false, files: [("frame.csv", frame_csv)], () => {
+    expect run_command(estimate_command)
+      == CommandResult { exit_code: 2, stderr: "farms: LAND_URL isn't set\n" }
+  })
+}
+
+test "estimate scales each region's sample up, and gives the same report each time" {
+  with_tool(() => {
+    since = checkpoint()
+    run = run_command(estimate_command)
+    expect run.exit_code == 0 and run.stderr == ""
+    expect rows_for("North", run.stdout) == ["North 4 2 2 18 8 10 36", "North 72 8 80"]
+    expect rows_for("Total", run.stdout) == ["Total 90 10 100"]
+    expect since.outgoing_calls("GET /holdings").size == 12
+    expect run_command(estimate_command) == run
+  })
+}
+
+test "a village whose list is cut short is named, and doesn't count" {
+  Peers.cut_short = "N4"
+  with_tool(() => {
+    run = run_command(estimate_command)
+    expect run.exit_code == 1 and run.stderr == "farms: see the warnings\n"
+    expect rows_for("North", run.stdout)[0] == "North 4 2 1 9 4 5 18"
+    expect run.stdout.contains("N4 in North doesn't count (subsidy register: it sent fewer")
+  })
+}
+
+test "when a register is out of order, there are warnings and no estimates" {
+  behavior = each(
+    Behavior { response: :down },
+    Behavior { response: :stall },
+    Behavior { response: :status(401) },
+    Behavior { body: "<html>" },
+  )
+  with_tool(() => {
+    set_peer_behavior("land", behavior)
+    run = run_command(estimate_command)
+    expect run.exit_code == 1 and rows_for("Total", run.stdout).is_empty()
+    expect rows_for("North", run.stdout) == ["North 4 2 0 0 0 0 0", "North no estimate"]
+  })
+}
+
+// Each village is counted in full, or else is named in a warning and adds nothing.
+fn expect_whole_villages(run: CommandResult) {
+  counted = 2 - run.stdout.count("in North doesn't count")
+  expect rows_for("North", run.stdout)[0]
+    == "North 4 2 {counted} {9 * counted} {4 * counted} {5 * counted} {18 * counted}"
+  expect run.exit_code == if run.stdout.contains("doesn't count") { 1 } else { 0 }
+}
+
+test "however flaky the registers are, no village is partly counted" {
+  percent = each(30, 60, 80)
+  with_tool(() => {
+    set_peer("land", :flaky(percent))
+    set_peer("subsidy", :flaky(percent))
+    expect_whole_villages(simulate(only: [], () => run_command(estimate_command)))
   })
 }

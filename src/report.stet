@@ -14,14 +14,14 @@ const assumptions = """
 
   """
 
-pub fn render(surveys: [Survey]) -> Text {
+pub fn render(seed: Str, surveys: [Survey]) -> Text {
   claim result.ends_with(assumptions)
 
-  sections = [sample_section(surveys), estimate_section(surveys), warning_section(surveys)]
+  sections = [sample_section(seed, surveys), estimate_section(surveys), warning_section(surveys)]
   sections.filter(section => not section.is_empty()).join("\n") + "\n" + assumptions
 }
 
-fn sample_section(surveys: [Survey]) -> Text {
+fn sample_section(seed: Str, surveys: [Survey]) -> Text {
   var rows: List<List<Text>> = [
     [
       "Region", "Villages", "Drawn", "Counted", "On both", "Land only", "Subsidy only",
@@ -36,7 +36,7 @@ fn sample_section(surveys: [Survey]) -> Text {
     rows.push(number_row(region.region, villages + farms))
   }
 
-  "THE SAMPLE\n" + number_table(rows)
+  "THE SAMPLE (seed {printf.replace_control_chars(seed)})\n" + number_table(rows)
 }
 
 fn estimate_section(surveys: [Survey]) -> Text {

@@ -11,7 +11,7 @@ fn north() -> Survey {
 test "a whole report, in which one region has too little overlap" {
   drawn = [village("C", 2, 8, 9), half_read("D", 3)]
   expected = """
-    THE SAMPLE
+    THE SAMPLE (seed 2027)
     Region  Villages  Drawn  Counted  On both  Land only  Subsidy only  Farms seen
     North        200      2        2        9          4             5          18
     South          5      2        1        2          8             9          19
@@ -28,22 +28,26 @@ test "a whole report, in which one region has too little overlap" {
 
     {assumptions}
     """
-  expect render([north(), Survey { region: "South", all_villages: 5, drawn }]) == expected
+  expect render("2027", [north(), Survey { region: "South", all_villages: 5, drawn }]) == expected
 }
 
 test "with an estimate for each region, there's a total and no warning" {
-  text =
-    render([north(), Survey { region: "South", all_villages: 1, drawn: [village("C", 7, 2, 4)] }])
+  text = render("2027", [
+    north(),
+    Survey { region: "South", all_villages: 1, drawn: [village("C", 7, 2, 4)] },
+  ])
   expect text.contains("\nTotal       1,813         201      2,014\n")
   expect not text.contains("WARNINGS") and text.contains("the two lists are independent")
 }
 
 test "with no estimate at all, there's no total" {
-  text = render([Survey { region: "South", all_villages: 5, drawn: [half_read("D", 3)] }])
+  text = render("2027", [Survey { region: "South", all_villages: 5, drawn: [half_read("D", 3)] }])
   expect text.contains("South   no estimate\n\nWARNINGS\n- South has no estimate: no village had")
 }
 
 test "a name can't send escapes to the terminal" {
-  text = render([Survey { region: "\u{1b}[2J", all_villages: 1, drawn: [half_read("\u{1b}", 3)] }])
+  text = render("2027", [
+    Survey { region: "\u{1b}[2J", all_villages: 1, drawn: [half_read("\u{1b}", 3)] },
+  ])
   expect not text.contains("\u{1b}")
 }

@@ -34,3 +34,20 @@ pub fn half_read(code: Str, land_size: Int) -> Village {
   land = complete(farms("L", 0, land_size))
   Village { code, finding: survey.examine(land, :incomplete("it timed out", 0)) }
 }
+
+// A village with one pair of holdings, which have the same name and these parcels and sizes.
+fn pair(code: Str, subsidy_parcels: [Text], subsidy_hectares: F64) -> Village {
+  owner = Holding { id: "L1", holder: "Ivo Marić", hectares: 2.5, parcels: ["7/1"] }
+  claimant = Holding {
+    ..owner,
+    id: "S1",
+    hectares: subsidy_hectares,
+    parcels: copy subsidy_parcels,
+  }
+
+  village_of(code, [owner], [claimant])
+}
+
+pub fn weak_link(code: Str) -> Village { pair(code, [], 2.5) }
+pub fn weaker_link(code: Str) -> Village { pair(code, [], 2.0) }
+pub fn near_miss(code: Str) -> Village { pair(code, ["8", "9"], 2.5) }

@@ -24,3 +24,10 @@ pub fn pooled(tallies: [Tally]) -> Tally {
 pub fn Tally.seen(self) -> Int { @both + @land_only + @subsidy_only }
 
 pub fn Tally.shorter_list(self) -> Int { @both + min(@land_only, @subsidy_only) }
+
+// The same two lists with this many more links, or fewer if it's negative.
+pub fn Tally.relinked(self, more: Int) -> Tally {
+  require -@both <= more <= min(@land_only, @subsidy_only)
+
+  Tally { both: @both + more, land_only: @land_only - more, subsidy_only: @subsidy_only - more }
+}

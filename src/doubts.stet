@@ -1,0 +1,73 @@
+// Finds the pairs that may have been decided wrongly, and what each would do to the result.
+import ./estimate { Basis, Outcome }
+import ./evidence { link_score, sure_score }
+import ./holding { Holding }
+import ./survey { Survey }
+
+// A weak link or a near miss.
+pub data Doubt {
+  region: Text,
+  village: Text,
+  land: Holding,
+  subsidy: Holding,
+  score: Int,
+  is_link: Bool,
+  effect: Effect,
+}
+
+// What happens to a region's total if one pair is decided the other way, and all others stand.
+pub type Effect = moves(farms: Int) | loses_estimate | gains_estimate | still_withheld
+
+// A region's outcome if it had this many more links, or fewer if it's negative.
+pub fn outcome_with(basis: Basis, more_links: Int) -> Outcome {
+  estimate.of_region(Basis { ..basis, tally: basis.tally.relinked(more_links) })
+}
+
+fn effect_of(basis: Basis, more_links: Int) -> Effect {
+  match (estimate.of_region(basis), outcome_with(basis, more_links)) {
+    (:estimated(now), :estimated(then)) => :moves(then.total() - now.total())
+    (:estimated(_), :withheld(_)) => :loses_estimate
+    (:withheld(_), :estimated(_)) => :gains_estimate
+    (:withheld(_), :withheld(_)) => :still_withheld
+  }
+}
+
+pub fn in_region(region: Survey) -> List<Doubt> {
+  basis = region.basis()
+  var doubts = List<Doubt>()
+  for village in region.drawn {
+    :counted(found) = village.finding else continue
+    for pair in found.pairs {
+      if pair.evidence.score() >= sure_score { continue }
+      doubts.push(Doubt {
+        region: region.region,
+        village: village.code,
+        land: found.land[pair.land],
+        subsidy: found.subsidy[pair.subsidy],
+        score: pair.evidence.score(),
+        is_link: pair.is_link(),
+        effect: effect_of(basis, if pair.is_link() { -1 } else { 1 }),
+      })
+    }
+  }
+
+  doubts
+}
+
+// Whether there's an estimate at all matters more than any change to one.
+fn Effect.weight(self) -> Int {
+  match self {
+    :loses_estimate | :gains_estimate => Int.max_value()
+    :moves(farms) => farms.abs()
+    :still_withheld => 0
+  }
+}
+
+// Puts the largest effects first. A region's weak links all have the same effect, and so do its
+// near misses, so among those the closest calls come first.
+pub fn ranked(surveys: [Survey]) -> List<Doubt> {
+  surveys
+    .flat_map(region => in_region(region))
+    .filter(doubt => doubt.effect.weight() > 0)
+    .sorted_by(doubt => (-doubt.effect.weight(), (doubt.score - link_score).abs()))
+}

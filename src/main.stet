@@ -19,16 +19,21 @@ const villages_at_once = 4
 // with the columns region and village. LAND_URL and SUBSIDY_URL say where the registers are, and
 // LAND_TOKEN and SUBSIDY_TOKEN hold their tokens, if they need any.
 type Command =
-  | sample(frame: cli.File, Draw)    // print the villages that would be surveyed
-  | estimate(frame: cli.File, Draw)  // survey those villages, and print the report
+  | sample(frame: cli.File, Draw)            // print the villages that would be surveyed
+  | estimate(frame: cli.File, Draw, Layout)  // survey those villages, and print the report
 
 data Draw {
   seed: Text,                   // the same seed always draws the same villages
   per_region: SampleSize = 10,  // how many villages to draw in each region
 }
 
+data Layout {
+  doubts: Size = 10,  // how many doubtful links to list
+}
+
 Command is cli.Cli
 Draw is cli.Cli
+Layout is cli.Cli
 
 // The ways that a run can fail. Each one holds the message for the user.
 type Failure = bad_input(LogLine) | output_lost(LogLine)
@@ -69,10 +74,10 @@ fn survey_region(region: Region, draw: Draw, land: Register, subsidy: Register) 
   Survey { region: region.name, all_villages: region.villages.size, drawn }
 }
 
-fn print_estimate(regions: [Region], draw: Draw) -> u8 {
+fn print_estimate(regions: [Region], draw: Draw, layout: Layout) -> u8 {
   (land, subsidy) = (register.land(), register.subsidy()) catch e { fail Failure.bad_input("{e}") }
   surveys = regions.map(region => survey_region(region, draw, land, subsidy))
-  print(report.render(draw.seed, surveys))
+  print(report.render(draw.seed, surveys, layout.doubts))
 
   if report.warnings(surveys).is_empty() { 0 } else { io.report(1, "farms: see the warnings") }
 }
@@ -80,7 +85,7 @@ fn print_estimate(regions: [Region], draw: Draw) -> u8 {
 fn run(command: Command) -> u8 {
   match command {
     :sample(file, draw) => print_sample(read_frame(file), draw)
-    :estimate(file, draw) => print_estimate(read_frame(file), draw)
+    :estimate(file, draw, layout) => print_estimate(read_frame(file), draw, layout)
   }
 }
 

@@ -1,7 +1,10 @@
 // The report that the census unit reads.
 import printf
 import unicode { Align }
+import ./doubts { Doubt, Effect }
 import ./estimate { Basis, Estimate, Warning, min_links, min_overlap_percent }
+import ./evidence { link_score, sure_score }
+import ./holding { Holding }
 import ./survey { Survey }
 
 const assumptions = """
@@ -14,10 +17,16 @@ const assumptions = """
 
   """
 
-pub fn render(seed: Str, surveys: [Survey]) -> Text {
+pub fn render(seed: Str, surveys: [Survey], max_doubts: Size = 10) -> Text {
   claim result.ends_with(assumptions)
 
-  sections = [sample_section(seed, surveys), estimate_section(surveys), warning_section(surveys)]
+  sections = [
+    sample_section(seed, surveys),
+    estimate_section(surveys),
+    warning_section(surveys),
+    doubt_section(surveys),
+    doubt_list(surveys, max_doubts),
+  ]
   sections.filter(section => not section.is_empty()).join("\n") + "\n" + assumptions
 }
 
@@ -109,4 +118,70 @@ fn explain(warning: Warning, basis: Basis) -> Text {
     }
     :below_farms_seen => "it would be below the farms seen, with those in villages that don't count"
   }
+}
+
+fn doubt_section(surveys: [Survey]) -> Text {
+  var rows: List<List<Text>> = [
+    ["Region", "Weak links", "Farms if all are wrong", "Near misses", "Farms if all are links"],
+  ]
+  for region in surveys {
+    doubtful = doubts.in_region(region)
+    if doubtful.is_empty() { continue }
+    weak_links = doubtful.count(doubt => doubt.is_link)
+    near_misses = doubtful.size - weak_links
+    rows.push([
+      region.region,
+      weak_links.with_commas(),
+      total_with(region, -weak_links),
+      near_misses.with_commas(),
+      total_with(region, near_misses),
+    ])
+  }
+
+  if rows.size == 1 { return "DOUBTFUL LINKS\nThere are none.\n" }
+  "DOUBTFUL LINKS (a score of {link_score} makes a link, and {sure_score} a sure one)\n"
+    + number_table(rows)
+}
+
+fn total_with(region: Survey, more_links: Int) -> Text {
+  :estimated(farms) = doubts.outcome_with(region.basis(), more_links) else return "no estimate"
+  farms.total().with_commas()
+}
+
+fn doubt_list(surveys: [Survey], max_doubts: Size) -> Text {
+  ranked = doubts.ranked(surveys)
+  shown = ranked.first_items(max_doubts)
+  if shown.is_empty() { return "" }
+
+  heading =
+    "THOSE THAT WOULD MOST CHANGE THE RESULT ({shown.size} of {ranked.size.with_commas()})\n"
+  heading + shown.map(doubt => doubt_entry(doubt)).join("")
+}
+
+fn doubt_entry(doubt: Doubt) -> Text {
+  condition = if doubt.is_link { "if this link is wrong" } else { "if this near miss is a link" }
+  summary = "{doubt.region}, village {doubt.village}, score {doubt.score}"
+  heading = printf.replace_control_chars("- {summary}: {describe(doubt.effect)} {condition}")
+  rows = [holding_row("    land", doubt.land), holding_row("    subsidy", doubt.subsidy)]
+  "{heading}\n{unicode.format_table(rows, [:left, :left, :left, :right])}"
+}
+
+fn describe(effect: Effect) -> Text {
+  match effect {
+    :moves(farms) if farms < 0 => (-farms).with_noun("farm", "farms") + " fewer"
+    :moves(farms) => farms.with_noun("farm", "farms") + " more"
+    :loses_estimate => "no estimate"
+    :gains_estimate => "an estimate"
+    :still_withheld => "still no estimate"
+  }
+}
+
+fn holding_row(label: Str, entry: Holding) -> List<Text> {
+  [
+    label,
+    entry.id,
+    entry.holder else "(no name)",
+    entry.hectares.map(size => "{size.to_fixed(2)} ha") else "(no size)",
+    if entry.parcels.is_empty() { "(no parcels)" } else { entry.parcels.join(", ") },
+  ]
 }

@@ -1,4 +1,4 @@
-import ./examples { half_read, village }
+import ./examples { half_read, near_miss, village, weak_link }
 
 fn north() -> Survey {
   Survey {
@@ -26,6 +26,9 @@ test "a whole report, in which one region has too little overlap" {
     - South has no estimate: too little overlap (2 of the shorter list's 10 linked; it takes 7, and 10%).
     - Village D in South doesn't count (subsidy register: it timed out).
 
+    DOUBTFUL LINKS
+    There are none.
+
     {assumptions}
     """
   expect render("2027", [north(), Survey { region: "South", all_villages: 5, drawn }]) == expected
@@ -50,4 +53,33 @@ test "a name can't send escapes to the terminal" {
     Survey { region: "\u{1b}[2J", all_villages: 1, drawn: [half_read("\u{1b}", 3)] },
   ])
   expect not text.contains("\u{1b}")
+}
+
+fn doubtful_north() -> Survey {
+  drawn = [village("A", 8, 3, 4), near_miss("B"), weak_link("C")]
+  Survey { region: "North", all_villages: 300, drawn }
+}
+
+test "each doubtful link is shown with its effect and both of its holdings" {
+  expected = """
+    DOUBTFUL LINKS (a score of 55 makes a link, and 80 a sure one)
+    Region  Weak links  Farms if all are wrong  Near misses  Farms if all are links
+    North            1                   2,233            1                   1,809
+
+    THOSE THAT WOULD MOST CHANGE THE RESULT (2 of 2)
+    - North, village C, score 65: 233 farms more if this link is wrong
+        land     L1  Ivo Marić  2.50 ha  7/1
+        subsidy  S1  Ivo Marić  2.50 ha  (no parcels)
+    - North, village B, score 45: 191 farms fewer if this near miss is a link
+        land     L1  Ivo Marić  2.50 ha  7/1
+        subsidy  S1  Ivo Marić  2.50 ha  8, 9
+
+    {assumptions}
+    """
+  expect render("2027", [doubtful_north()]).ends_with(expected)
+}
+
+test "the list of doubtful links can be shortened" {
+  text = render("2027", [doubtful_north()], max_doubts: 1)
+  expect text.contains("(1 of 2)\n- North, village C") and not text.contains("village B")
 }

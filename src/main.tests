@@ -91,8 +91,8 @@ test "estimate scales each region's sample up, and gives the same report each ti
     since = checkpoint()
     run = run_command(estimate_command)
     expect run.exit_code == 0 and run.stderr == ""
-    expect rows_for("North", run.stdout) == ["North 4 2 2 18 8 10 36", "North 72 8 80"]
-    expect rows_for("Total", run.stdout) == ["Total 90 10 100"]
+    expect rows_for("North", run.stdout) == ["North 4 2 2 18 8 10 36", "North 72 8 80 4"]
+    expect rows_for("Total", run.stdout) == ["Total 90 10 100 5"]
     expect since.outgoing_calls("GET /holdings").size == 12
     expect run_command(estimate_command) == run
   })

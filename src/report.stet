@@ -5,6 +5,7 @@ import ./doubts { Doubt, Effect }
 import ./estimate { Basis, Estimate, Warning, min_links, min_overlap_percent }
 import ./evidence { link_score, sure_score }
 import ./holding { Holding }
+import ./precision
 import ./survey { Survey }
 
 const assumptions = """
@@ -14,6 +15,7 @@ const assumptions = """
   subsidy, or both lists tend to miss the same small farms, more are missing than is shown here.
   They also assume that the links are right, that each entry is one working farm, filed under the
   same village in both lists, and that the villages that count are typical of their region.
+  A standard error covers chance alone, and none of these assumptions.
 
   """
 
@@ -48,34 +50,60 @@ fn sample_section(seed: Str, surveys: [Survey]) -> Text {
   "THE SAMPLE (seed {printf.replace_control_chars(seed)})\n" + number_table(rows)
 }
 
+// One row of estimates, for a region or for several.
+data Figures { farms: Estimate, variance: F64? }
+
 fn estimate_section(surveys: [Survey]) -> Text {
-  var rows: List<List<Text>> = [["Region", "On a list", "On neither", "All farms"]]
-  var estimates = List<Estimate>()
+  var rows: List<List<Text>> = [
+    ["Region", "On a list", "On neither", "All farms", "Standard error"],
+  ]
+  var estimated = List<Figures>()
   for region in surveys {
     match region.outcome() {
       :estimated(farms) => {
-        rows.push(estimate_row(region.region, farms))
-        estimates.push(farms)
+        figures = Figures {
+          farms,
+          variance: precision.variance(region.tallies(), region.all_villages),
+        }
+
+        rows.push(estimate_row(region.region, figures))
+        estimated.push(figures)
       }
       :withheld(_) => rows.push([region.region, "no estimate"])
     }
   }
 
-  if not estimates.is_empty() {
-    is_whole = estimates.size == surveys.size
-    label = if is_whole { "Total" } else { "Only {estimates.size} of {surveys.size} regions" }
-    listed = estimates.sum(farms => farms.listed)
-    rows.push(estimate_row(label, Estimate {
-      listed,
-      missed: estimates.sum(farms => farms.missed),
-    }))
+  if not estimated.is_empty() {
+    is_whole = estimated.size == surveys.size
+    label = if is_whole { "Total" } else { "Only {estimated.size} of {surveys.size} regions" }
+    rows.push(estimate_row(label, added_up(estimated)))
   }
 
   "ESTIMATED FARMS\n" + number_table(rows)
 }
 
-fn estimate_row(label: Str, farms: Estimate) -> List<Text> {
-  number_row(label, [farms.listed, farms.missed, farms.total()])
+// Regions are sampled separately, so their variances add up too.
+fn added_up(regions: [Figures]) -> Figures {
+  variances = regions.filter_map(region => region.variance)
+  Figures {
+    farms: Estimate {
+      listed: regions.sum(region => region.farms.listed),
+      missed: regions.sum(region => region.farms.missed),
+    },
+    variance: if variances.size == regions.size { variances.sum() } else { none },
+  }
+}
+
+fn estimate_row(label: Str, figures: Figures) -> List<Text> {
+  farms = figures.farms
+  var cells = number_row(label, [farms.listed, farms.missed, farms.total()])
+  cells.push(figures.variance.map(variance => standard_error(variance)) else "unknown")
+  cells
+}
+
+fn standard_error(variance: F64) -> Text {
+  (variance.sqrt().round().to_int()
+    else panic("a variance is finite and not negative")).with_commas()
 }
 
 fn number_row(label: Str, numbers: [Int]) -> List<Text> {

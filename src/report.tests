@@ -17,10 +17,10 @@ test "a whole report, in which one region has too little overlap" {
     South          5      2        1        2          8             9          19
 
     ESTIMATED FARMS
-    Region                 On a list  On neither  All farms
-    North                      1,800         200      2,000
+    Region                 On a list  On neither  All farms  Standard error
+    North                      1,800         200      2,000           1,990
     South                no estimate
-    Only 1 of 2 regions        1,800         200      2,000
+    Only 1 of 2 regions        1,800         200      2,000           1,990
 
     WARNINGS
     - South has no estimate: too little overlap (2 of the shorter list's 10 linked; it takes 7, and 10%).
@@ -39,7 +39,7 @@ test "with an estimate for each region, there's a total and no warning" {
     north(),
     Survey { region: "South", all_villages: 1, drawn: [village("C", 7, 2, 4)] },
   ])
-  expect text.contains("\nTotal       1,813         201      2,014\n")
+  expect text.contains("\nTotal       1,813         201      2,014           1,990\n")
   expect not text.contains("WARNINGS") and text.contains("the two lists are independent")
 }
 
@@ -82,4 +82,9 @@ test "each doubtful link is shown with its effect and both of its holdings" {
 test "the list of doubtful links can be shortened" {
   text = render("2027", [doubtful_north()], max_doubts: 1)
   expect text.contains("(1 of 2)\n- North, village C") and not text.contains("village B")
+}
+
+test "if one village stands for a region, its error and the total's are unknown" {
+  south = Survey { region: "South", all_villages: 2, drawn: [village("C", 7, 2, 4)] }
+  expect render("2027", [north(), south]).count("unknown") == 2
 }

@@ -20,6 +20,14 @@ pub fn pooled(tallies: [Tally]) -> Tally {
   }
 }
 
+pub fn Tally.without(self, part: Tally) -> Tally {
+  Tally {
+    both: @both - part.both,
+    land_only: @land_only - part.land_only,
+    subsidy_only: @subsidy_only - part.subsidy_only,
+  }
+}
+
 // The number of distinct farms.
 pub fn Tally.seen(self) -> Int { @both + @land_only + @subsidy_only }
 

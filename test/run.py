@@ -1,0 +1,91 @@
+#!/usr/bin/env python3
+# Runs the built command over real sockets, against the demo's registers, whose truth is known.
+import csv
+import hashlib
+import os
+import pathlib
+import re
+import subprocess
+import sys
+
+demo = pathlib.Path(__file__).resolve().parent.parent / "demo"
+sys.dont_write_bytecode = True
+sys.path.insert(0, str(demo))
+import registers
+
+
+class Registers(registers.Registers):
+    def reply(self, body):
+        if self.path != "/subsidy/holdings?village=broken":
+            return super().reply(body)
+
+        # With no length, a body that breaks off looks to HTTP like a whole one.
+        self.send_response(200)
+        self.end_headers()
+        self.wfile.write(body[: len(body) // 2])
+        self.close_connection = True
+
+
+settings = registers.start(int(os.environ["PORT"]), Registers)
+
+
+def run(command, frame, per_region, exit_code=0):
+    done = subprocess.run(
+        [os.environ["PROGRAM"], command, frame, "--seed", "2027", "--per-region", str(per_region)],
+        env={**os.environ, **settings}, capture_output=True, encoding="utf-8", timeout=300,
+    )
+    assert done.returncode == exit_code, done
+    return done.stdout
+
+
+def write_frame(rows):
+    with open("frame.csv", "w") as file:
+        csv.writer(file).writerows([("region", "village"), *rows])
+    return "frame.csv"
+
+
+def numbers(report, label):
+    """The numbers in the first row of the report that has this label."""
+    cells = re.search(rf"^{label}  ([ \d,]+)$", report, re.MULTILINE)[1]
+    return [int(cell.replace(",", "")) for cell in cells.split()]
+
+
+def check_total(report, frame_rows):
+    truth = sum(len(registers.farms(village)) for _, village in frame_rows)
+    _, _, total, error = numbers(report, "Total")
+    assert abs(total - truth) <= 3 * error < truth / 5, (truth, report)
+
+
+def test_the_sample_follows_the_recipe_in_the_readme():
+    codes = [f"V{number}" for number in range(200_000)]
+    ranked = sorted(codes, key=lambda code: hashlib.sha256(f"2027:{code}".encode()).hexdigest())
+    printed = run("sample", write_frame(("All", code) for code in codes), 1000)
+    assert printed.split()[1:] == [f"All,{code}" for code in sorted(ranked[:1000])]
+
+
+def test_the_links_and_the_total_are_close_to_the_truth():
+    rows = list(csv.reader(open(demo / "frame.csv")))[1:]
+    check_total(run("estimate", demo / "frame.csv", 10), rows)
+
+    report = run("estimate", demo / "frame.csv", 100)
+    check_total(report, rows)
+    for region in {region for region, _ in rows}:
+        farms = [farm for name, code in rows if name == region for farm in registers.farms(code)]
+        on_both = sum(1 for farm in farms if farm["land"] and farm["subsidy"])
+        assert abs(numbers(report, region)[3] - on_both) <= on_both / 100, (on_both, report)
+
+
+def test_a_body_that_breaks_off_leaves_its_village_out():
+    report = run("estimate", write_frame([("North", "N1"), ("North", "broken")]), 2, exit_code=1)
+    assert numbers(report, "North")[:3] == [2, 2, 1], report
+    assert "Village broken in North doesn't count (subsidy register: " in report, report
+
+
+def test_a_thousand_villages_and_a_huge_one():
+    rows = [(f"R{number % 20}", f"V{number}") for number in range(2000)] + [("City", "big-5000")]
+    check_total(run("estimate", write_frame(rows), 50), rows)
+
+
+for name, test in list(globals().items()):
+    if name.startswith("test_"):
+        test()

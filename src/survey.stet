@@ -44,15 +44,40 @@ pub fn Survey.tallies(self) -> List<Tally> {
 }
 
 pub fn Survey.basis(self) -> Basis {
-  tallies = @tallies()
-  Basis {
-    tally: tally.pooled(tallies),
-    counted_villages: tallies.size,
-    all_villages: @all_villages,
-    farms_left_out: @drawn.sum(village => {
-      if village.finding is :left_out(_, farms_seen) { farms_seen } else { 0 }
-    }),
+  claim result.counted_villages == @drawn.count(village => village.finding is :counted(_))
+  claim result.tally.seen() + result.farms_left_out == @drawn.sum(village => farms_seen_in(village))
+
+  var counts = Tally {}, counted_villages = 0, farms_left_out = 0
+  for at, village in @drawn {
+    invariant counted_villages == @drawn[..at].count(done => done.finding is :counted(_))
+    invariant counts.both + counts.land_only + counts.subsidy_only + farms_left_out
+      == @drawn[..at].sum(done => farms_seen_in(done))
+
+    match village.finding {
+      :counted(found) => {
+        counts = counts.plus(tally.of_village(found))
+        counted_villages += 1
+      }
+      :left_out(_, farms_seen) => farms_left_out += farms_seen
+    }
   }
+
+  Basis { tally: counts, counted_villages, all_villages: @all_villages, farms_left_out }
 }
 
-pub fn Survey.outcome(self) -> Outcome { estimate.of_region(@basis()) }
+pub fn Survey.outcome(self) -> Outcome {
+  // No estimate falls below the farms seen, counted afresh from the villages' own lists.
+  claim if result is :estimated(farms) {
+    farms.listed + farms.missed >= @drawn.sum(village => farms_seen_in(village))
+  }
+
+  estimate.of_region(@basis())
+}
+
+spec fn farms_seen_in(village: Village) -> Int {
+  match village.finding {
+    :counted(found) =>
+      found.land.size + found.subsidy.size - found.pairs.count(pair => pair.is_link())
+    :left_out(_, farms_seen) => farms_seen
+  }
+}

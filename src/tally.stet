@@ -13,10 +13,16 @@ pub fn of_village(found: Linkage) -> Tally {
 }
 
 pub fn pooled(tallies: [Tally]) -> Tally {
+  var whole = Tally {}
+  for part in tallies { whole = whole.plus(part) }
+  whole
+}
+
+pub fn Tally.plus(self, part: Tally) -> Tally {
   Tally {
-    both: tallies.sum(each => each.both),
-    land_only: tallies.sum(each => each.land_only),
-    subsidy_only: tallies.sum(each => each.subsidy_only),
+    both: @both + part.both,
+    land_only: @land_only + part.land_only,
+    subsidy_only: @subsidy_only + part.subsidy_only,
   }
 }
 

@@ -19,3 +19,20 @@
 4. No estimate falls below the number of distinct farms actually seen.
 5. Too little overlap produces a warning in place of an estimate.
 6. No estimate is shown without the assumption that the lists are independent.
+
+## Other rules
+- A frame with a blank cell, a repeated village code or no villages is refused. Cells are trimmed,
+  other columns are ignored, and regions are told apart by their exact spelling.
+- A village that can't be read isn't replaced by another, so the sample depends on the seed alone.
+- A call has 30 s, and is tried up to four times. A page may have 16 MiB. Redirects aren't followed.
+- A 404 or one unreadable holding makes a list incomplete. A village with no farms has to be sent
+  with a total of 0, and it counts.
+- The farms seen in a village that doesn't count are those of the longer list, as far as it was read.
+- Holdings are only linked within a village. Two entries of one register are always two farms.
+- Names and parcels are compared without case, accents or punctuation, and parcels without leading
+  zeros. Names may differ in word order, and by initials and typos at some cost.
+- A parcel that one list gives to several holdings is ignored in that list. A size of 0 is unknown.
+- Unknown parcels score 20, an unknown size 5 and an unknown name 0. Ties go to the lowest ids.
+- If a region has no estimate, there's no total, only a sum that's labeled as of the other regions.
+- The standard error is "unknown" if one village stands for several, and then so is the total's.
+- A doubt that would change no total is counted, but isn't listed.

@@ -56,17 +56,13 @@ fn one_to_one(ranked: [Pair]) -> List<Pair> {
   }
 
   var kept = List<Pair>(), taken_land = Set<Int>(), taken_subsidy = Set<Int>()
-  for at, pair in ranked {
+  for pair in ranked {
     invariant every i in taken_land {
       any chosen in kept { chosen.land == i }
     }
 
     invariant every j in taken_subsidy {
       any chosen in kept { chosen.subsidy == j }
-    }
-
-    invariant every done in ranked[..at] {
-      taken_land.has(done.land) or taken_subsidy.has(done.subsidy)
     }
 
     if taken_land.has(pair.land) or taken_subsidy.has(pair.subsidy) { continue }

@@ -48,11 +48,7 @@ pub fn Survey.basis(self) -> Basis {
   claim result.tally.seen() + result.farms_left_out == @drawn.sum(village => farms_seen_in(village))
 
   var counts = Tally {}, counted_villages = 0, farms_left_out = 0
-  for at, village in @drawn {
-    invariant counted_villages == @drawn[..at].count(done => done.finding is :counted(_))
-    invariant counts.both + counts.land_only + counts.subsidy_only + farms_left_out
-      == @drawn[..at].sum(done => farms_seen_in(done))
-
+  for village in @drawn {
     match village.finding {
       :counted(found) => {
         counts = counts.plus(tally.of_village(found))

@@ -47,6 +47,19 @@ pub fn Survey.basis(self) -> Basis {
   claim result.counted_villages == @drawn.count(village => village.finding is :counted(_))
   claim result.tally.seen() + result.farms_left_out == @drawn.sum(village => farms_seen_in(village))
 
+  // The overlap is that of the villages that count, and no other village adds to it.
+  claim result.tally.both == @drawn.sum(village => {
+    if village.finding is :counted(found) { found.pairs.count(pair => pair.is_link()) } else { 0 }
+  })
+
+  claim result.tally.both + result.tally.land_only == @drawn.sum(village => {
+    if village.finding is :counted(found) { found.land.size } else { 0 }
+  })
+
+  claim result.tally.both + result.tally.subsidy_only == @drawn.sum(village => {
+    if village.finding is :counted(found) { found.subsidy.size } else { 0 }
+  })
+
   var counts = Tally {}, counted_villages = 0, farms_left_out = 0
   for village in @drawn {
     match village.finding {

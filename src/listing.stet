@@ -18,13 +18,16 @@ pub type Reading {
   pub readonly village: Text,
   pub readonly holdings: List<Holding> = [],
   ids: Set<Text> = Set(),
-  edition: Edition? = none,
+  pub readonly edition: Edition? = none,  // of the first page
 }
   claim @holdings.all_distinct(holding => holding.id)
   claim every holding in @holdings { @ids.has(holding.id) }
+  claim every id in @ids {
+    any holding in @holdings { holding.id == id }
+  }
 
 // What all pages of one list have to agree on.
-data Edition { total: Size, revision: Text? }
+pub data Edition { total: Size, revision: Text? }
 
 pub type Progress = more(cursor: Text) | complete(CompleteList)
 
@@ -37,12 +40,39 @@ pub table Flaw     | message: Str {
   empty_page       | "an empty page came before the last"
 }
 
+// What README.md asks of a page, after those that were read. A missing revision only agrees with
+// another missing one.
+spec fn fits(so_far: Reading, page: Page) -> Bool {
+  count = so_far.holdings.size + page.holdings.size
+  page.village == so_far.village
+    and (if so_far.edition is some(first) {
+      page.total == first.total and page.revision == first.revision
+    } else {
+      true
+    })
+    and page.holdings.all_distinct(holding => holding.id)
+    and page.holdings.all(holding => not so_far.ids.has(holding.id))
+    and (if page.next is none {
+      count == page.total
+    } else {
+      so_far.holdings.size < count <= page.total
+    })
+}
+
 pub fn Reading.new(village: Str) -> Reading { Reading { village } }
 
 pub fn Reading.add(edit self, page: Page) -> Progress {
+  // Every page that fits is accepted, and no other.
+  claim succeeds == fits(old self, page)
+  claim if succeeds { @holdings == old @holdings + page.holdings }
+
+  // The first page's total and revision are kept, for all later pages to be compared with.
   claim if succeeds {
-    page.village == @village and @holdings == old @holdings + page.holdings
+    @edition is some(kept) and kept.total == page.total and kept.revision == page.revision
   }
+
+  claim if old @edition is not none { @edition == old @edition }
+  claim @village == old @village
 
   claim if succeeds { (result is :complete(_)) == (page.next is none) }
   claim if succeeds and result is :complete(list) {

@@ -30,11 +30,34 @@ test "a repeated holding can't make up for a missing one" {
 
 test "pages have to be of one village, and one state of its list" {
   expect ids_read([Page { ..page(["a"], 1), village: "V2" }]) fails Flaw.wrong_village
+  expect ids_read([
+    page(["a"], 2, "2"),
+    Page { ..page(["c"], 2), village: "V2" },
+  ]) fails Flaw.wrong_village
   expect ids_read([page(["a"], 3, "2"), page(["c"], 2)]) fails Flaw.changed
+  expect ids_read([page(["a"], 1, "2"), page(["c"], 2)]) fails Flaw.changed
   expect ids_read([
     page(["a"], 2, "2"),
     Page { ..page(["c"], 2), revision: "8" },
   ]) fails Flaw.changed
+}
+
+fn revision(which: Int) -> Text? {
+  if which == 0 { none } else { ["", "7", "8"][which - 1] }
+}
+
+test "all pages need the same revision, and a missing one only agrees with a missing one" {
+  (first, second, third) = (each(0..4), each(0..4), each(0..4))
+  pages = [
+    Page { ..page(["a"], 3, "2"), revision: revision(first) },
+    Page { ..page(["b"], 3, "3"), revision: revision(second) },
+    Page { ..page(["c"], 3), revision: revision(third) },
+  ]
+  if first == second and second == third {
+    expect ids_read(pages) == "abc"
+  } else {
+    expect ids_read(pages) fails Flaw.changed
+  }
 }
 
 test "empty pages can't go on forever" { expect ids_read([page([], 1, "2")]) fails Flaw.empty_page }

@@ -28,6 +28,7 @@
 - A 404 or one unreadable holding makes a list incomplete. A village with no farms has to be sent
   with a total of 0, and it counts.
 - The farms seen in a village that doesn't count are those of the longer list, as far as it was read.
+  That includes a page that made the list incomplete, unless it was unreadable or another village's.
 - Holdings are only linked within a village. Two entries of one register are always two farms.
 - Names and parcels are compared without case, accents or punctuation, and parcels without leading
   zeros. Names may differ in word order, and by initials and typos at some cost.

@@ -20,6 +20,10 @@ pub fn complete(holdings: [Holding]) -> Fetched {
   :complete(list)
 }
 
+pub fn broken_off(reason: Str, received: Int) -> Fetched {
+  :incomplete(reason, Set.of(List.filled_by(received, i => "{i}")))
+}
+
 pub fn village_of(code: Str, land: [Holding], subsidy: [Holding]) -> Village {
   Village { code, finding: survey.examine(complete(land), complete(subsidy)) }
 }
@@ -32,7 +36,7 @@ pub fn village(code: Str, both: Int, land_only: Int, subsidy_only: Int) -> Villa
 // A village whose subsidy list couldn't be read.
 pub fn half_read(code: Str, land_size: Int) -> Village {
   land = complete(farms("L", 0, land_size))
-  Village { code, finding: survey.examine(land, :incomplete("it timed out", 0)) }
+  Village { code, finding: survey.examine(land, broken_off("it timed out", 0)) }
 }
 
 // A village with one pair of holdings, which have the same name and these parcels and sizes.

@@ -10,6 +10,10 @@ pub data Page is Json {
   next: Text? = none,  // the cursor of the next page
 }
 
+pub spec fn Page.lists(self, village: Str, id: Str) -> Bool {
+  @village == village and has_id(@holdings, id)
+}
+
 // Only `Reading.add` makes one, so code that's given one can't be counting part of a list.
 pub type CompleteList { pub readonly holdings: List<Holding> }
   claim @holdings.all_distinct(holding => holding.id)
@@ -17,7 +21,7 @@ pub type CompleteList { pub readonly holdings: List<Holding> }
 pub type Reading {
   pub readonly village: Text,
   pub readonly holdings: List<Holding> = [],
-  ids: Set<Text> = Set(),
+  pub readonly ids: Set<Text> = Set(),
   pub readonly edition: Edition? = none,  // of the first page
 }
   claim @holdings.all_distinct(holding => holding.id)
@@ -50,14 +54,19 @@ spec fn fits(so_far: Reading, page: Page) -> Bool {
     } else {
       true
     })
-    and page.holdings.all_distinct(holding => holding.id)
-    and page.holdings.all(holding => not so_far.ids.has(holding.id))
+    and are_new(page.holdings, so_far.ids)
     and (if page.next is none {
       count == page.total
     } else {
       so_far.holdings.size < count <= page.total
     })
 }
+
+spec fn are_new(sent: [Holding], known: Set<Text>) -> Bool {
+  sent.all_distinct(holding => holding.id) and sent.all(holding => not known.has(holding.id))
+}
+
+spec fn has_id(holdings: [Holding], id: Str) -> Bool { holdings.any(holding => holding.id == id) }
 
 pub fn Reading.new(village: Str) -> Reading { Reading { village } }
 
@@ -82,16 +91,20 @@ pub fn Reading.add(edit self, page: Page) -> Progress {
   // Each further page brings the total nearer, so a server can't keep the reader going in circles.
   claim if succeeds and result is :more(_) { (old @holdings).size < @holdings.size <= page.total }
 
+  // Whatever else is wrong with a page of this village, its farms have now been seen.
+  claim every id: Text {
+    @ids.has(id) == ((old @ids).has(id) or page.lists(@village, id))
+  }
+
   if page.village != @village { fail Flaw.wrong_village }
+
+  are_all_new = @keep_new(page.holdings)
+
   edition = Edition { total: page.total, revision: page.revision }
   if @edition is some(earlier) and earlier != edition { fail Flaw.changed }
   @edition = edition
 
-  for holding in page.holdings {
-    if not @ids.add(holding.id) { fail Flaw.repeated_holding }
-    @holdings.push(holding)
-  }
-
+  if not are_all_new { fail Flaw.repeated_holding }
   if @holdings.size > page.total { fail Flaw.too_many }
   if page.next is some(cursor) {
     if page.holdings.is_empty() { fail Flaw.empty_page }
@@ -100,4 +113,24 @@ pub fn Reading.add(edit self, page: Page) -> Progress {
 
   if @holdings.size < page.total { fail Flaw.too_few }
   :complete(CompleteList { holdings: @holdings })
+}
+
+// Keeps each holding whose id hasn't come before, and returns whether that was all of them.
+fn Reading.keep_new(edit self, sent: [Holding]) -> Bool {
+  claim result == are_new(sent, old @ids)
+  claim if result { @holdings == old @holdings + sent }
+  claim every id: Text { @ids.has(id) == ((old @ids).has(id) or has_id(sent, id)) }
+
+  var are_all_new = true
+  for at, holding in sent {
+    invariant are_all_new == are_new(sent[..at], old @ids)
+    invariant if are_all_new { @holdings == old @holdings + sent[..at] }
+    invariant every id: Text {
+      @ids.has(id) == ((old @ids).has(id) or has_id(sent[..at], id))
+    }
+
+    if @ids.add(holding.id) { @holdings.push(holding) } else { are_all_new = false }
+  }
+
+  are_all_new
 }

@@ -6,7 +6,7 @@ import ./listing { CompleteList, Page, Reading }
 
 pub type Register { api: web.Client }
 
-pub type Fetched = complete(CompleteList) | incomplete(reason: Text, holdings_received: Size)
+pub type Fetched = complete(CompleteList) | incomplete(reason: Text, ids_received: Set<Text>)
 
 pub fn land() -> Register {
   url = settings.url("LAND_URL") else fail error.other("LAND_URL isn't set")
@@ -35,7 +35,7 @@ pub fn Register.fetch(self, village: Str) -> Fetched {
       error.Error(e) => e.operator_message()
     }
 
-    return :incomplete(reason, reading.holdings.size)
+    return :incomplete(reason, reading.ids)
   }
 
   :complete(list)

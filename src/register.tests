@@ -19,15 +19,38 @@ test "it follows the cursor, and tries a failed page again" {
 test "a list whose second page can't be read is incomplete" {
   second = each(web.reply(404), web.reply(401), web.reply(200, last_page[..40]), web.reply(204))
   var http = web.FakeHttp { replies: [web.reply(200, first_page), second] }
-  expect fetch_from(edit http) is :incomplete(_, 1)
+  expect fetch_from(edit http) is :incomplete(_, ids) and ids.keys() == ["a"]
 }
 
 test "a 404 isn't an empty list" {
   var http = web.FakeHttp { replies: [web.reply(404)] }
-  expect fetch_from(edit http) is :incomplete(reason, 0) and reason.contains("404")
+  expect fetch_from(edit http) is :incomplete(reason, ids)
+    and ids.is_empty()
+    and reason.contains("404")
 }
 
 test "a server that ignores the cursor is given up on" {
   var http = web.FakeHttp { replies: [web.reply(200, first_page), web.reply(200, first_page)] }
-  expect fetch_from(edit http) is :incomplete("a holding was sent twice", 1)
+  expect fetch_from(edit http) is :incomplete("a holding was sent twice", ids)
+    and ids.keys() == ["a"]
+}
+
+// Returns the ids that were seen in a list that goes wrong on this second page.
+fn seen_with(second_page: Str) -> Text {
+  var http = web.FakeHttp { replies: [web.reply(200, first_page), web.reply(200, second_page)] }
+  :incomplete(_, ids) = fetch_from(edit http) else panic("the second page has a flaw")
+  ids.keys().join("")
+}
+
+test "the farms after a repeated holding were seen too" {
+  expect seen_with(`{"village":"A&B 1","total":2,"holdings":[{"id":"a"},{"id":"b"},{"id":"c"}]}`)
+    == "abc"
+}
+
+test "the farms on a page of a changed list were seen too" {
+  expect seen_with(`{"village":"A&B 1","total":3,"holdings":[{"id":"b"},{"id":"c"}]}`) == "abc"
+}
+
+test "another village's farms weren't seen in this one" {
+  expect seen_with(`{"village":"Z","total":2,"holdings":[{"id":"b"}]}`) == "a"
 }

@@ -30,7 +30,7 @@ pub fn examine(land: Fetched, subsidy: Fetched) -> Finding {
 fn received(fetched: Fetched) -> Size {
   match fetched {
     :complete(list) => list.holdings.size
-    :incomplete(_, count) => count
+    :incomplete(_, ids) => ids.size
   }
 }
 

@@ -1,4 +1,4 @@
-import ./examples { half_read, village }
+import ./examples { broken_off, complete, half_read, village }
 
 fn north(drawn: [Village]) -> Survey { Survey { region: "North", all_villages: 4, drawn } }
 
@@ -22,6 +22,13 @@ test "an estimate below what a half-read village showed is withheld" {
 }
 
 test "each list that failed gives its reason" {
-  expect examine(:incomplete("no answer", 3), :incomplete("404", 5)) is :left_out(reasons, 5)
+  expect examine(broken_off("no answer", 3), broken_off("404", 5)) is :left_out(reasons, 5)
     and reasons == ["land register: no answer", "subsidy register: 404"]
+}
+
+test "the farms seen in a village that doesn't count are those of its longer list" {
+  (whole, part) = (each(0, 4, 9), each(0, 4, 9))
+  (read, broken) = (complete(examples.farms("L", 0, whole)), broken_off("404", part))
+  expect examine(read, broken) is :left_out(_, seen) and seen == max(whole, part)
+  expect examine(broken, read) is :left_out(_, seen) and seen == max(whole, part)
 }

@@ -17,6 +17,7 @@ pub type Linkage {
 
   // Each holding is linked at most once.
   claim @pairs.all_distinct(pair => pair.land) and @pairs.all_distinct(pair => pair.subsidy)
+  claim @pairs.size <= @land.size and @pairs.size <= @subsidy.size
 
 pub fn link(land_list: [Holding], subsidy_list: [Holding]) -> Linkage {
   claim is_permutation(result.land, land_list) and is_permutation(result.subsidy, subsidy_list)
@@ -27,7 +28,10 @@ pub fn link(land_list: [Holding], subsidy_list: [Holding]) -> Linkage {
 
   var ranked = candidates(land, subsidy)
   ranked.sort_by_int(pair => -pair.evidence.score())
-  Linkage { pairs: one_to_one(ranked), land, subsidy }
+  pairs = one_to_one(ranked)
+  proof pigeonhole_in_range(pairs, pair => pair.land, 0, land.size)
+  proof pigeonhole_in_range(pairs, pair => pair.subsidy, 0, subsidy.size)
+  Linkage { pairs, land, subsidy }
 }
 
 fn candidates(land: [Holding], subsidy: [Holding]) -> List<Pair> {
@@ -77,7 +81,5 @@ fn one_to_one(ranked: [Pair]) -> List<Pair> {
 pub fn Linkage.link_count(self) -> Size {
   claim result <= @land.size and result <= @subsidy.size
 
-  proof pigeonhole_in_range(@pairs, pair => pair.land, 0, @land.size)
-  proof pigeonhole_in_range(@pairs, pair => pair.subsidy, 0, @subsidy.size)
   @pairs.count(pair => pair.is_link())
 }

@@ -66,7 +66,9 @@ spec fn are_new(sent: [Holding], known: Set<Text>) -> Bool {
   sent.all_distinct(holding => holding.id) and sent.all(holding => not known.has(holding.id))
 }
 
-spec fn has_id(holdings: [Holding], id: Str) -> Bool { holdings.any(holding => holding.id == id) }
+pub spec fn has_id(holdings: [Holding], id: Str) -> Bool {
+  holdings.any(holding => holding.id == id)
+}
 
 pub fn Reading.new(village: Str) -> Reading { Reading { village } }
 

@@ -61,6 +61,24 @@ fn print_sample(regions: [Region], draw: Draw) -> u8 {
 }
 
 fn survey_region(region: Region, draw: Draw, land: Register, subsidy: Register) -> Survey {
+  // Each village that was drawn is in the survey, whether or not it could be read.
+  claim result.drawn.map(village => village.code)
+    == sample.draw(region.villages, draw.seed, draw.per_region)
+  claim result.region == region.name and result.all_villages == region.villages.size
+
+  // What's said of a village comes from the two registers' answers about that village.
+  claim every village in result.drawn {
+    any Register.fetch(first, asked) returned owners {
+      any Register.fetch(second, asked_too) returned paid {
+        identical(first, land)
+          and identical(second, subsidy)
+          and asked == village.code
+          and asked_too == village.code
+          and identical(village.finding, survey.examine(owners, paid))
+      }
+    }
+  }
+
   codes = sample.draw(region.villages, draw.seed, draw.per_region)
   lists = tasks.map(codes, max_tasks: villages_at_once, code => {
     tasks.all(() => land.fetch(code), () => subsidy.fetch(code))

@@ -28,6 +28,27 @@ fn at(url: Url, auth: web.Auth?) -> Register {
 // A 404 is a failure like any other. Taking it for an empty list would leave all of the other
 // register's holdings unlinked, and inflate the estimate.
 pub fn Register.fetch(self, village: Str) -> Fetched {
+  // A complete list has just the holdings that were sent, and its pages all agree.
+  claim if result is :complete(list) {
+    every id: Text {
+      listing.has_id(list.holdings, id) == was_received(village, id)
+    }
+  }
+
+  claim if result is :complete(list) {
+    any web.Client.get_json<Page>(_, _) returned first {
+      pages_agree(village, list.holdings.size, first.revision)
+    }
+  }
+
+  // An incomplete one has the id of every holding that was sent for this village, and no other.
+  claim if result is :incomplete(_, ids) {
+    every id: Text { ids.has(id) == was_received(village, id) }
+  }
+
+  // A list is complete if no call failed and no page was refused, and only then.
+  claim (result is :complete(_)) == (web.Client.get_json never failed and Reading.add never failed)
+
   var reading = Reading(village)
   list = @read_pages(edit reading) catch failure {
     reason = match failure {
@@ -42,13 +63,46 @@ pub fn Register.fetch(self, village: Str) -> Fetched {
 }
 
 fn Register.read_pages(self, edit reading: Reading) -> CompleteList {
-  var page = @api.get_json<Page>("/holdings?village={reading.village}")
-  loop {
-    match reading.add(page) {
-      :complete(list) => return list
-      :more(cursor) => {
-        page = @api.get_json<Page>("/holdings?village={reading.village}&cursor={cursor}")
-      }
+  proved require reading.ids.is_empty() and reading.edition is none
+  spec village = (old reading).village
+  claim every id: Text { reading.ids.has(id) == was_received(village, id) }
+  claim if succeeds { result.holdings == reading.holdings }
+
+  claim if succeeds {
+    any web.Client.get_json<Page>(_, _) returned page {
+      pages_agree(village, result.holdings.size, page.revision)
     }
+  }
+
+  var cursor: Text? = none
+  loop {
+    invariant reading.village == village
+    invariant every id: Text { reading.ids.has(id) == was_received(village, id) }
+    invariant every web.Client.get_json<Page>(_, _) returned page {
+      page.village == village
+        and reading.edition is some(first)
+        and page.total == first.total
+        and page.revision == first.revision
+    }
+
+    match reading.add(@get_page(reading.village, cursor)) {
+      :complete(list) => return list
+      :more(next) => cursor = next
+    }
+  }
+}
+
+fn Register.get_page(self, village: Str, cursor: Text?) -> Page {
+  next = cursor else return @api.get_json<Page>("/holdings?village={village}")
+  @api.get_json<Page>("/holdings?village={village}&cursor={next}")
+}
+
+spec fn was_received(village: Str, id: Str) -> Bool {
+  any web.Client.get_json<Page>(_, _) returned page { page.lists(village, id) }
+}
+
+spec fn pages_agree(village: Str, total: Int, revision: Text?) -> Bool {
+  every web.Client.get_json<Page>(_, _) returned page {
+    page.village == village and page.total == total and page.revision == revision
   }
 }

@@ -17,6 +17,16 @@ pub fn examine(land: Fetched, subsidy: Fetched) -> Finding {
     is_permutation(found.land, owners.holdings) and is_permutation(found.subsidy, paid.holdings)
   }
 
+  // A village that doesn't count still showed as many farms as came on its longer list.
+  claim if result is :left_out(_, farms_seen) {
+    farms_seen == max(holdings_sent(land), holdings_sent(subsidy))
+  }
+
+  // Whether it counts or not, no village is put down for fewer farms than either register sent.
+  claim result.farms_seen() >= holdings_sent(land) and result.farms_seen() >= holdings_sent(subsidy)
+
+  claim if result is :left_out(reasons, _) { not reasons.is_empty() }
+
   if land is :complete(owners) and subsidy is :complete(paid) {
     return :counted(linkage.link(owners.holdings, paid.holdings))
   }
@@ -45,7 +55,8 @@ pub fn Survey.tallies(self) -> List<Tally> {
 
 pub fn Survey.basis(self) -> Basis {
   claim result.counted_villages == @drawn.count(village => village.finding is :counted(_))
-  claim result.tally.seen() + result.farms_left_out == @drawn.sum(village => farms_seen_in(village))
+  claim result.tally.seen() + result.farms_left_out
+    == @drawn.sum(village => village.finding.farms_seen())
 
   // The overlap is that of the villages that count, and no other village adds to it.
   claim result.tally.both == @drawn.sum(village => {
@@ -77,16 +88,23 @@ pub fn Survey.basis(self) -> Basis {
 pub fn Survey.outcome(self) -> Outcome {
   // No estimate falls below the farms seen, counted afresh from the villages' own lists.
   claim if result is :estimated(farms) {
-    farms.listed + farms.missed >= @drawn.sum(village => farms_seen_in(village))
+    farms.listed + farms.missed >= @drawn.sum(village => village.finding.farms_seen())
   }
 
   estimate.of_region(@basis())
 }
 
-spec fn farms_seen_in(village: Village) -> Int {
-  match village.finding {
+pub spec fn Finding.farms_seen(self) -> Int {
+  match self {
     :counted(found) =>
       found.land.size + found.subsidy.size - found.pairs.count(pair => pair.is_link())
     :left_out(_, farms_seen) => farms_seen
+  }
+}
+
+pub spec fn holdings_sent(fetched: Fetched) -> Int {
+  match fetched {
+    :complete(list) => list.holdings.size
+    :incomplete(_, ids_received) => ids_received.size
   }
 }

@@ -54,6 +54,16 @@ fn without_leading_zeros(part: Str) -> Text {
 
 // Returns none unless the pair scores at least enough for a near miss.
 pub fn compare(a: Profile, b: Profile) -> Evidence? {
+  spec full = Evidence {
+    parcels: parcel_agreement(a, b),
+    name: names.likeness(a.name, b.name),
+    size: size_agreement(a, b),
+  }
+
+  // Skipping the names never loses a pair.
+  claim (result is not none) == (full.score() >= 40)
+  claim if result is some(found) { found == full }
+
   // Names are slow to compare, and most pairs would fall short even with the same name.
   at_best = Evidence { parcels: parcel_agreement(a, b), name: 100, size: size_agreement(a, b) }
   if at_best.score() < near_miss_score { return none }
@@ -78,6 +88,16 @@ fn size_agreement(a: Profile, b: Profile) -> Percent? {
 }
 
 pub fn Evidence.score(self) -> Int {
+  claim 0 <= result <= 100
+
+  // Identical parcels always make a link, and wholly different ones never do.
+  claim if @parcels == 100 { result >= 55 }
+  claim if @parcels == 0 { result < 55 }
+
+  // Without parcels, a link is never sure, and there's none unless the names are alike.
+  claim if @parcels is none { result < 80 }
+  claim if @parcels is none and @name <= 50 { result < 40 }
+
   parcels = @parcels.map(percent => parcel_points * percent / 100) else unknown_parcel_points
   size = @size.map(percent => above_half(percent, size_points)) else unknown_size_points
   parcels + above_half(@name, name_points) + size

@@ -28,6 +28,28 @@ test "with no parcels, a link takes both the name and the size" {
   expect score(ana(), farm("Boris Petrova", 4.0, [])) is none
 }
 
+test "a score of 40 is a near miss, and 39 is nothing" {
+  expect score(ana(), farm("Ana Petrova", 3.36, ["9"])) == 40
+  expect score(ana(), farm("Ana Petrova", 3.32, ["9"])) is none
+}
+
+test "parcels in common are counted against both holdings' parcels" {
+  expect score(ana(), farm("Ana Petrova", 4.0, ["12/1"])) == 36 + 45
+  expect score(ana(), farm("Ana Petrova", 4.0, ["12/1", "12/3"])) == 27 + 45
+}
+
+test "only a parcel's case, accents, punctuation and leading zeros are ignored" {
+  expect parcel_key("ČB-012/03") == parcel_key("cb 12.3")
+    and parcel_key("7/00") == parcel_key("7/0")
+  expect parcel_key("120") != parcel_key("12") and parcel_key("7/0") != parcel_key("7")
+  expect parcel_key("12/3") != parcel_key("1/23") and parcel_key("12/3") != parcel_key("3/12")
+}
+
+test "an unknown size scores 5, and an unknown name 0" {
+  expect score(ana(), Holding { ..ana(), hectares: none }) == 55 + 30 + 5
+  expect score(ana(), Holding { ..ana(), holder: none }) == 55 + 15
+}
+
 test "a size of 0 is unknown, and two blank entries aren't one farm" {
   expect score(ana(), farm("Ana Petrova", 0.0, ["12/1", "12/2"])) == 90
   expect score(farm("", 0.0, []), farm("", 0.0, [])) is none

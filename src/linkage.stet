@@ -6,7 +6,11 @@ import ./holding { Holding }
 pub data Pair { land: Size, subsidy: Size, evidence: Evidence }
 
 // A pair that isn't a link is a near miss.
-pub fn Pair.is_link(self) -> Bool { @evidence.score() >= link_score }
+pub fn Pair.is_link(self) -> Bool {
+  claim result == (@evidence.score() >= 55)
+
+  @evidence.score() >= link_score
+}
 
 pub type Linkage {
   pub readonly land: List<Holding>,

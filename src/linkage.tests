@@ -25,6 +25,16 @@ test "a near miss is kept, but isn't a link" {
   expect found.pairs.size == 1 and found.link_count() == 0
 }
 
+test "a score of 55 is a link, and 54 is a near miss" {
+  owner = farm("L1", "Ana Petrova", ["1"])
+  tenant = Holding { ..farm("S1", "Boris Iliev", ["1"]), hectares: 1.0 }
+  namesake = Holding { ..farm("S1", "Ana Petrova", []), hectares: 1.3 }
+  expect link([owner], [tenant]).pairs.map(pair => (pair.evidence.score(), pair.is_link()))
+    == [(55, true)]
+  expect link([owner], [namesake]).pairs.map(pair => (pair.evidence.score(), pair.is_link()))
+    == [(54, false)]
+}
+
 test "an empty list links nothing" {
   expect link([], [farm("S1", "Ana Petrova", [])]).pairs.is_empty()
 }
@@ -55,4 +65,12 @@ test "no two holdings would both be better off with each other" (a: List<Sketch>
       })
     }
   }
+}
+
+test "each pair carries the evidence of its own two holdings" (a: List<Sketch>, b: List<Sketch>) {
+  found = link(holdings(a), holdings(b))
+  (owners, claimants) = (evidence.profiles(found.land), evidence.profiles(found.subsidy))
+  expect found.pairs.all(
+    pair => evidence.compare(owners[pair.land], claimants[pair.subsidy]) == pair.evidence
+  )
 }

@@ -17,6 +17,15 @@ test "a shared surname is only half of a name" {
   expect alike("Piotr Wojciechowski", "Ewa Wojciechowski") == 50
 }
 
+test "an initial only stands for a word that begins with it" {
+  expect alike("Jan Kowalski", "P. Kowalski") == 50
+  expect alike("Jan Kowalski", "Jo Kowalski") == 50
+}
+
+test "words are only alike if at least half of their letters agree" {
+  expect alike("Nada", "Nela") == 50 and alike("Ana", "Eva") == 0
+}
+
 test "a blank name is like no other, even another blank one" {
   expect alike("", "") == 0 and alike(" - ", "Jan") == 0
 }

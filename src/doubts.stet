@@ -33,6 +33,17 @@ fn effect_of(basis: Basis, more_links: Int) -> Effect {
 }
 
 pub fn in_region(region: Survey) -> List<Doubt> {
+  // There's one doubt for each pair that scores below 80, and it's a weak link from 55 up.
+  claim result.size == region.drawn.sum(village => {
+    if village.finding is :counted(found) {
+      found.pairs.count(pair => pair.evidence.score() < 80)
+    } else {
+      0
+    }
+  })
+
+  claim every doubt in result { doubt.score < 80 and doubt.is_link == (doubt.score >= 55) }
+
   basis = region.basis()
   var doubts = List<Doubt>()
   for village in region.drawn {
@@ -66,8 +77,31 @@ fn Effect.weight(self) -> Int {
 // Puts the largest effects first. A region's weak links all have the same effect, and so do its
 // near misses, so among those the closest calls come first.
 pub fn ranked(surveys: [Survey]) -> List<Doubt> {
+  // No doubt is listed after one that matters less.
+  claim every later in 0..result.size {
+    every earlier in 0..later {
+      not matters_more(result[later].effect, result[earlier].effect)
+    }
+  }
+
+  // Just the doubts that would change something are listed.
+  claim is_permutation(
+    result,
+    surveys.flat_map(region => in_region(region)).filter(doubt => changes_something(doubt.effect)),
+  )
+
   surveys
     .flat_map(region => in_region(region))
     .filter(doubt => doubt.effect.weight() > 0)
     .sorted_by(doubt => (-doubt.effect.weight(), (doubt.score - link_score).abs()))
+}
+
+spec fn changes_something(effect: Effect) -> Bool { effect is not :still_withheld | :moves(0) }
+
+spec fn matters_more(one: Effect, other: Effect) -> Bool {
+  match (one, other) {
+    (:moves(a), :moves(b)) => a.abs() > b.abs()
+    (:loses_estimate | :gains_estimate, :moves(b)) => b.abs() < Int.max_value()
+    else => false
+  }
 }

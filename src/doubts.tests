@@ -1,4 +1,5 @@
-import ./examples { near_miss, village, weak_link, weaker_link }
+import ./examples { near_miss, village, village_of, weak_link, weaker_link }
+import ./holding { Hectares }
 import ./survey { Village }
 
 fn region(all_villages: Size, drawn: [Village]) -> Survey {
@@ -42,4 +43,40 @@ test "one pair can decide whether there's an estimate" {
 test "sure links, and doubts that change nothing, aren't listed" {
   expect effects([region(2, [village("A", 20, 5, 5)])]).is_empty()
   expect effects([region(2, [weak_link("A"), near_miss("B")])]).is_empty()
+}
+
+// The pair has the same parcel, for 55 points.
+fn scores_of_doubts(holder: Str, hectares: Hectares) -> List<(Int, Bool)> {
+  owner = Holding { id: "L1", holder: "Ana Petrova", hectares: 1.0, parcels: ["1"] }
+  claimant = Holding { ..owner, id: "S1", holder: Text(holder), hectares }
+  in_region(region(1, [village_of("A", [owner], [claimant])]))
+    .map(doubt => (doubt.score, doubt.is_link))
+}
+
+test "a link is weak from 55 to 79, and sure from 80" {
+  expect scores_of_doubts("Boris Iliev", 0.5) == [(55, true)]
+  expect scores_of_doubts("A. Petrova", 0.53) == [(79, true)]
+  expect scores_of_doubts("A. Petrova", 0.54).is_empty()  // The size now adds one point.
+}
+
+test "a doubt shows the two holdings of its own pair" {
+  sure = examples.farms("A", 0, 3)
+  owner = Holding { id: "L9", holder: "Ivo Marić", hectares: 2.5 }
+  claimant = Holding { ..owner, id: "0" }
+  found = in_region(region(1, [village_of("V", sure + [owner], sure + [claimant])]))
+  expect found.map(doubt => (doubt.land.id, doubt.subsidy.id)) == [("L9", "0")]
+}
+
+test "a doubt that lowers the total is ranked by its size too" {
+  rest = village("A", 20, 5, 5)
+  surveys = [region(30, [rest, weak_link("up")]), region(300, [rest, near_miss("down")])]
+  expect ranked(surveys).map(doubt => doubt.village) == ["down", "up"]
+}
+
+test "among near misses with one effect, the highest score comes first" {
+  owner = Holding { id: "L1", holder: "Ivo Marić", hectares: 2.5, parcels: ["1"] }
+  closer = village_of("50", [owner], [Holding { ..owner, hectares: 1.0, parcels: [] }])
+  expect ranked([region(3, [village("A", 20, 5, 5), near_miss("45"), closer])])
+      .map(doubt => doubt.village)
+    == ["50", "45"]
 }

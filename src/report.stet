@@ -122,19 +122,42 @@ fn warning_section(surveys: [Survey]) -> Text {
 }
 
 pub fn warnings(surveys: [Survey]) -> List<Text> {
+  // Each region without an estimate has a warning that says why, whatever the reason is.
+  claim every region in surveys {
+    if region.outcome() is :withheld(warning) { result.has(region_warning(region, warning)) }
+  }
+
+  // So has each village that doesn't count.
+  claim every region in surveys {
+    every village in region.drawn {
+      if village.finding is :left_out(reasons, _) {
+        result.has(village_warning(region, village.code, reasons))
+      }
+    }
+  }
+
+  // There are no others.
+  claim result.is_empty() == every region in surveys { region.is_sound() }
+
   var lines = List<Text>()
   for region in surveys {
-    if region.outcome() is :withheld(warning) {
-      lines.push("{region.region} has no estimate: {explain(warning, region.basis())}.")
-    }
+    if region.outcome() is :withheld(warning) { lines.push(region_warning(region, warning)) }
 
     for village in region.drawn {
       :left_out(reasons, _) = village.finding else continue
-      lines.push("Village {village.code} in {region.region} doesn't count ({reasons.join("; ")}).")
+      lines.push(village_warning(region, village.code, reasons))
     }
   }
 
   lines
+}
+
+fn region_warning(region: Survey, warning: Warning) -> Text {
+  "{region.region} has no estimate: {explain(warning, region.basis())}."
+}
+
+fn village_warning(region: Survey, code: Str, reasons: [Text]) -> Text {
+  "Village {code} in {region.region} doesn't count ({reasons.join("; ")})."
 }
 
 fn explain(warning: Warning, basis: Basis) -> Text {

@@ -88,3 +88,26 @@ test "if one village stands for a region, its error and the total's are unknown"
   south = Survey { region: "South", all_villages: 2, drawn: [village("C", 7, 2, 4)] }
   expect render("2027", [north(), south]).count("unknown") == 2
 }
+
+test "each reason for having no estimate is given, and no figure is" {
+  (drawn, reason) = each(
+    ([half_read("A", 3), half_read("B", 3)], "no village had both its lists read completely"),
+    (
+      [village("A", 3, 1, 2), village("B", 3, 0, 0)],
+      "too little overlap (6 of the shorter list's 7 linked; it takes 7, and 10%)",
+    ),
+    (
+      [village("A", 10, 0, 0), half_read("B", 11)],
+      "it would be below the farms seen, with those in villages that don't count",
+    ),
+  )
+  text = render("2027", [Survey { region: "South", all_villages: 2, drawn }])
+  expect text.contains("South   no estimate\n\nWARNINGS\n- South has no estimate: {reason}.\n")
+}
+
+test "a village that doesn't count is named with both registers' reasons" {
+  finding = survey.examine(examples.broken_off("no answer", 0), examples.broken_off("404", 0))
+  drawn = [village("A", 10, 0, 0), survey.Village { code: "B", finding }]
+  expect warnings([Survey { region: "South", all_villages: 2, drawn }])
+    == ["Village B in South doesn't count (land register: no answer; subsidy register: 404)."]
+}

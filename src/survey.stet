@@ -108,3 +108,8 @@ pub spec fn holdings_sent(fetched: Fetched) -> Int {
     :incomplete(_, ids_received) => ids_received.size
   }
 }
+
+// It has an estimate, and all of its villages count.
+pub spec fn Survey.is_sound(self) -> Bool {
+  @outcome() is :estimated(_) and @drawn.all(village => village.finding is :counted(_))
+}

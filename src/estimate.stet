@@ -49,6 +49,17 @@ pub fn of_region(basis: Basis) -> Outcome {
     result is :estimated(_)
   }
 
+  // Each warning gives the true reason.
+  claim (result is :withheld(:no_village_counts)) == (basis.counted_villages == 0)
+  claim (result is :withheld(:too_little_overlap))
+    == (basis.counted_villages > 0 and not has_enough_overlap(counts))
+  claim if result is :withheld(:below_farms_seen) {
+    not chapman_exceeds(basis, seen + basis.farms_left_out)
+  }
+
+  // The total is the textbook's, to within a farm.
+  claim if result is :estimated(farms) { is_near_chapman(basis, farms.listed + farms.missed) }
+
   // Nobody is said to be missing if one list has everyone who's on the other.
   claim if result is :estimated(farms) and min(counts.land_only, counts.subsidy_only) == 0 {
     farms.missed == 0
@@ -72,9 +83,31 @@ pub fn of_region(basis: Basis) -> Outcome {
   :estimated(farms)
 }
 
+// Chapman's (land + 1)(subsidy + 1) / (both + 1) - 1, scaled up to the region, as a fraction.
+spec fn chapman_fraction(basis: Basis) -> (Int, Int) {
+  Tally { both, land_only, subsidy_only } = basis.tally
+  (land, subsidy) = (both + land_only, both + subsidy_only)
+  (
+    ((land + 1) * (subsidy + 1) - (both + 1)) * basis.all_villages,
+    (both + 1) * basis.counted_villages,
+  )
+}
+
+spec fn is_near_chapman(basis: Basis, farms: Int) -> Bool {
+  (numerator, denominator) = chapman_fraction(basis)
+  (farms - 1) * denominator <= numerator <= (farms + 1) * denominator
+}
+
+spec fn chapman_exceeds(basis: Basis, farms: Int) -> Bool {
+  (numerator, denominator) = chapman_fraction(basis)
+  numerator > farms * denominator
+}
+
 // Takes a fraction from the counted villages to the whole region, and rounds it to a whole farm.
 fn Basis.scale_up(self, numerator: i128, denominator: Int) -> Int {
   require numerator >= 0, denominator >= 1, @counted_villages >= 1
+  spec whole = denominator * @counted_villages
+  claim -whole <= 2 * (result * whole - numerator * @all_villages) <= whole
 
   divisor = i128(denominator) * @counted_villages
   Int((numerator * @all_villages + divisor / 2) / divisor)

@@ -54,6 +54,7 @@ pub fn Survey.tallies(self) -> List<Tally> {
 }
 
 pub fn Survey.basis(self) -> Basis {
+  claim result.all_villages == @all_villages
   claim result.counted_villages == @drawn.count(village => village.finding is :counted(_))
   claim result.tally.seen() + result.farms_left_out
     == @drawn.sum(village => village.finding.farms_seen())
@@ -89,6 +90,23 @@ pub fn Survey.outcome(self) -> Outcome {
   // No estimate falls below the farms seen, counted afresh from the villages' own lists.
   claim if result is :estimated(farms) {
     farms.listed + farms.missed >= @drawn.sum(village => village.finding.farms_seen())
+  }
+
+  // There's no estimate without 7 links, and links for a tenth of the shorter list.
+  spec links = @drawn.sum(village => if village.finding is :counted(found) {
+    found.pairs.count(pair => pair.is_link())
+  } else {
+    0
+  })
+
+  spec land =
+    @drawn.sum(village => if village.finding is :counted(found) { found.land.size } else { 0 })
+  spec subsidy =
+    @drawn.sum(village => if village.finding is :counted(found) { found.subsidy.size } else { 0 })
+  spec has_overlap = links >= 7 and 10 * links >= min(land, subsidy)
+  claim if result is :estimated(_) { has_overlap }
+  claim if has_overlap and @drawn.all(village => village.finding is :counted(_)) {
+    result is :estimated(_)
   }
 
   estimate.of_region(@basis())

@@ -16,6 +16,8 @@ const estimate_command = "estimate frame.csv --seed 2027 --per-region 2"
 // takes two pages.
 shared type Registers {
   cut_short: Text = "",  // This village's subsidy list loses its last holding.
+  land_token: Text? = none,
+  subsidy_token: Text? = "subsidy-placeholder",
 }
 
 Registers is Peers {
@@ -25,7 +27,8 @@ Registers is Peers {
     expect village is "N2" | "N4" | "S1"  // Only the sample is ever asked for.
 
     is_land = request.peer == "land"
-    expect request.header("authorization") == if is_land { none } else { "Bearer placeholder" }
+    token = if is_land { @land_token } else { @subsidy_token }
+    expect request.header("authorization") == token.map(text => "Bearer {text}")
 
     all = if is_land { examples.farms("L", 0, 13) } else { examples.farms("S", 4, 18) }
     end = if not is_land and village == @cut_short { all.size - 1 } else { all.size }
@@ -42,11 +45,16 @@ Registers is Peers {
 with Peers = Registers {}
 
 fn with_tool(scene: fn()) {
-  settings: [Str] = [
+  var settings: List<Text> = [
     "LAND_URL={peer_address("land")}",
     "SUBSIDY_URL={peer_address("subsidy")}",
-    "SUBSIDY_TOKEN=placeholder",
   ]
+  if Peers.land_token is some(token) { settings.push("LAND_TOKEN={token}") }
+  if Peers.subsidy_token is some(token) { settings.push("SUBSIDY_TOKEN={token}") }
+  with_settings(settings.map(setting => setting[..]), scene)
+}
+
+fn with_settings(settings: [Str], scene: fn()) {
   files: [(Str, [u8])] = [("frame.csv", frame_csv)]
   scenarios.run(main, autostart: false, settings: settings, files: files, scene)
 }
@@ -83,6 +91,59 @@ test "a register's address has to be set" {
   scenarios.run(main, autostart: false, files: [("frame.csv", frame_csv)], () => {
     expect run_command(estimate_command)
       == CommandResult { exit_code: 2, stderr: "farms: LAND_URL isn't set\n" }
+  })
+}
+
+test "the subsidy register's address has to be set too" {
+  with_settings(["LAND_URL={peer_address("land")}"], () => {
+    expect run_command(estimate_command)
+      == CommandResult { exit_code: 2, stderr: "farms: SUBSIDY_URL isn't set\n" }
+  })
+}
+
+test "each register gets its own token, whether or not the other has one" {
+  Peers.land_token = if each(true, false) { "land-placeholder" } else { none }
+  Peers.subsidy_token = if each(true, false) { "subsidy-placeholder" } else { none }
+  with_tool(() => {
+    since = checkpoint()
+    expect run_command(estimate_command).exit_code == 0
+    expect since.outgoing_calls("GET /holdings").size == 12  // The fake checks the token of each.
+  })
+}
+
+test "a token isn't sent to another machine over plain http, or printed" {
+  (plain, other) = each(("LAND", "SUBSIDY"), ("SUBSIDY", "LAND"))
+  settings: [Str] = [
+    "{plain}_URL=http://register.example",
+    "{plain}_TOKEN=placeholder",
+    "{other}_URL={peer_address("other")}",
+  ]
+  with_settings(settings, () => {
+    since = checkpoint()
+    run = run_command(estimate_command)
+    expect run.exit_code == 2 and run.stdout == "" and run.stderr.contains("{plain}_TOKEN")
+    expect not run.stderr.contains("placeholder") and since.outgoing_calls("").is_empty()
+  })
+}
+
+test "a register that takes over 30 s to answer is given up on" {
+  (delay, exit_code) = each((29s, 0), (31s, 1))
+  with_tool(() => {
+    set_peer("land", :slow(delay))
+    expect run_command(estimate_command).exit_code == exit_code
+  })
+}
+
+test "a redirect isn't followed" {
+  with_tool(() => {
+    since = checkpoint()
+    set_peer_behavior("land", Behavior {
+      response: :status(307),
+      headers: [("location", "/moved")],
+    })
+
+    expect run_command(estimate_command).exit_code == 1
+    expect since.outgoing_calls("GET /moved").is_empty()
   })
 }
 

@@ -54,3 +54,28 @@ test "the farms on a page of a changed list were seen too" {
 test "another village's farms weren't seen in this one" {
   expect seen_with(`{"village":"Z","total":2,"holdings":[{"id":"b"}]}`) == "a"
 }
+
+const only_page = `{"village":"A&B 1","total":1,"holdings":[{"id":"a"}]}`
+
+test "a call is tried four times, and no more" {
+  (status, failures) = (each(429, 500, 502, 503, 504), each(3, 4))
+  var http = web.FakeHttp {
+    replies: List.filled(failures, web.reply(u16(status))) + [web.reply(200, only_page)],
+  }
+
+  expect (fetch_from(edit http) is :complete(_)) == (failures == 3)
+  expect http.sent.size == 4
+}
+
+test "a page may have 16 MiB, and no more" {
+  excess = each(0, 1)
+  body = only_page + " ".repeat(16 * 1024 * 1024 + excess - only_page.size)
+  var http = web.FakeHttp { replies: [web.reply(200, body)] }
+  expect (fetch_from(edit http) is :complete(_)) == (excess == 0)
+}
+
+test "one unreadable holding makes the list incomplete" {
+  body = `{"village":"A&B 1","total":1,"holdings":[{"id":"a"},{"holder":"Ana Petrova"}]}`
+  var http = web.FakeHttp { replies: [web.reply(200, body)] }
+  expect fetch_from(edit http) is :incomplete(_, ids) and ids.is_empty()
+}

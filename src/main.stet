@@ -93,6 +93,28 @@ fn survey_region(region: Region, draw: Draw, land: Register, subsidy: Register) 
 }
 
 fn print_estimate(regions: [Region], draw: Draw, layout: Layout) -> u8 {
+  // The report is made as the user asked, and covers every region.
+  claim before report.render(seed, surveys, max_doubts) {
+    seed == draw.seed
+      and max_doubts == layout.doubts
+      and surveys.map(found => found.region) == regions.map(region => region.name)
+  }
+
+  // It's all that is printed, so no estimate goes out without its warnings and assumptions.
+  claim before io.write_stdout(printed) {
+    any report.render(_, _, _) returned whole { printed == whole.bytes }
+  }
+
+  claim never uses Console.print except [io.write_stdout]
+  claim if succeeds { io.write_stdout returned _ }
+
+  // The exit code is 0 if every region has an estimate and every village counts, and otherwise 1.
+  claim if succeeds {
+    any report.render(_, surveys, _) returned _ {
+      result == if surveys.all(found => found.is_sound()) { 0 } else { 1 }
+    }
+  }
+
   (land, subsidy) = (register.land(), register.subsidy()) catch e { fail Failure.bad_input("{e}") }
   surveys = regions.map(region => survey_region(region, draw, land, subsidy))
   print(report.render(draw.seed, surveys, layout.doubts))

@@ -2,7 +2,7 @@
 import json
 import server/scenarios {
   Behavior, CommandResult, FakeResponse, PeerRequest, Peers, checkpoint, peer_address, run_command,
-  set_peer, set_peer_behavior, write_file,
+  set_peer, set_peer_behavior, start_command, write_file,
 }
 import ./examples
 import ./listing { Page }
@@ -15,7 +15,8 @@ const estimate_command = "estimate frame.csv --seed 2027 --per-region 2"
 // In each village, 9 farms are on both lists, 4 only have land and 5 only have a subsidy. Each list
 // takes two pages.
 shared type Registers {
-  cut_short: Text = "",  // This village's subsidy list loses its last holding.
+  cut_short: Text = "",       // This village's subsidy list loses its last holding.
+  has_tenants: Bool = false,  // The subsidies go to other people, so every link is weak.
   land_token: Text? = none,
   subsidy_token: Text? = "subsidy-placeholder",
 }
@@ -30,7 +31,11 @@ Registers is Peers {
     token = if is_land { @land_token } else { @subsidy_token }
     expect request.header("authorization") == token.map(text => "Bearer {text}")
 
-    all = if is_land { examples.farms("L", 0, 13) } else { examples.farms("S", 4, 18) }
+    var all = if is_land { examples.farms("L", 0, 13) } else { examples.farms("S", 4, 18) }
+    if @has_tenants and not is_land {
+      for edit holding in all { holding.holder = "Boris Iliev" }
+    }
+
     end = if not is_land and village == @cut_short { all.size - 1 } else { all.size }
     page = if request.query.has("cursor") {
       Page { village, total: all.size, holdings: copy all[10..end] }
@@ -73,6 +78,13 @@ test "sample prints the draw, and takes all of a small region" {
   })
 }
 
+test "ten villages are drawn unless another number is asked for" {
+  with_tool(() => {
+    write_file("large.csv", "region,village\n" + List.filled_by(11, i => "North,N{i}\n").join(""))
+    expect rows_for("North", run_command("sample large.csv --seed 1").stdout).size == 10
+  })
+}
+
 test "a bad frame or command line exits with 2" {
   with_tool(() => {
     write_file("twice.csv", "region,village\nNorth,N1\nSouth,N1\n")
@@ -81,6 +93,11 @@ test "a bad frame or command line exits with 2" {
       stderr: "farms: twice.csv: the village N1 is listed twice\n",
     }
 
+    write_file("empty.csv", "region,village\n")
+    expect run_command("estimate empty.csv --seed 1")
+      == CommandResult { exit_code: 2, stderr: "farms: empty.csv: it lists no villages\n" }
+
+    expect run_command("{estimate_command} --doubts -1").exit_code == 2
     expect run_command("sample missing.csv --seed 1").exit_code == 2
     expect run_command("sample frame.csv").exit_code == 2
     expect run_command("sample frame.csv --seed 1 --per-region 0").exit_code == 2
@@ -156,6 +173,34 @@ test "estimate scales each region's sample up, and gives the same report each ti
     expect rows_for("Total", run.stdout) == ["Total 90 10 100 5"]
     expect since.outgoing_calls("GET /holdings").size == 12
     expect run_command(estimate_command) == run
+  })
+}
+
+test "--doubts says how many doubtful links are listed, and all are still counted" {
+  Peers.has_tenants = true
+  (option, listed) = each(
+    ("", 10),
+    (" --doubts 0", 0),
+    (" --doubts 1", 1),
+    (" --doubts 9", 9),
+    (" --doubts 11", 11),
+    (" --doubts 99", 27),
+  )
+  with_tool(() => {
+    run = run_command(estimate_command + option)
+    expect run.exit_code == 0 and run.stdout.count("if this link is wrong") == listed
+    expect run.stdout.contains("CHANGE THE RESULT ({listed} of 27)") == (listed > 0)
+    expect rows_for("North", run.stdout)[2] == "North 18 no estimate 0 80"
+  })
+}
+
+test "output that's lost exits with 3" {
+  command = each("sample frame.csv --seed 2027", estimate_command)
+  with_tool(() => {
+    process = start_command(command)
+    process.close_output()
+    expect process.wait_for_exit(60s) == 3
+    expect process.stderr().starts_with("farms: the output is incomplete: ")
   })
 }
 

@@ -111,3 +111,37 @@ test "a village that doesn't count is named with both registers' reasons" {
   expect warnings([Survey { region: "South", all_villages: 2, drawn }])
     == ["Village B in South doesn't count (land register: no answer; subsidy register: 404)."]
 }
+
+test "a doubt that decides whether there's an estimate says so" {
+  (pair, row, effect) = each(
+    (
+      weak_link("B"),
+      "1             no estimate            0                      14",
+      "score 65: no estimate if this link is wrong",
+    ),
+    (
+      near_miss("B"),
+      "0             no estimate            1                      14",
+      "score 45: an estimate if this near miss is a link",
+    ),
+  )
+  text = render("2027", [
+    Survey { region: "North", all_villages: 4, drawn: [village("A", 6, 0, 0), pair] },
+  ])
+  expect text.contains("{row}\n") and text.contains("- North, village B, {effect}\n")
+}
+
+test "a doubt that would change no total is counted, but isn't listed" {
+  text = render("2027", [Survey { region: "North", all_villages: 1, drawn: [weak_link("A")] }])
+  expect text.contains("North            1             no estimate")
+    and not text.contains("THOSE THAT")
+}
+
+test "what a register left out of a doubtful holding is marked, and what it sent can't hold escapes" {
+  owner = Holding { id: "L1", parcels: ["1"] }
+  claimant = Holding { id: "S\u{1b}", holder: "\u{1b}[2J\nTotal", parcels: ["1\u{1b}", "1"] }
+  drawn = [village("A", 9, 4, 5), examples.village_of("\u{1b}", [owner], [claimant])]
+  text = render("\u{1b}", [Survey { region: "\u{1b}", all_villages: 2, drawn }])
+  expect text.contains("(no name)") and text.contains("(no size)")
+  expect not text.contains("\u{1b}") and text.count("\nTotal") == 1
+}

@@ -19,11 +19,34 @@ data Row is csv.Csv { region: Cell, village: Cell }
 
 // Reads CSV with the columns region and village, and returns the regions in order of name.
 pub fn parse(text: Str) -> List<Region> {
+  // No village is listed twice, in one region or in two.
+  claim if succeeds {
+    every region in result { region.villages.all_distinct(code => code) }
+  }
+
+  claim if succeeds {
+    every i in 0..result.size {
+      every j in 0..i {
+        every code in result[i].villages { not result[j].villages.has(code) }
+      }
+    }
+  }
+
   rows = csv.decode<Row>(text, ',', csv.RecordOptions { trim_cells: true })
   if rows.is_empty() { fail FrameError.no_villages }
 
   var codes = Set<Text>(), regions = Map<Text, Region>()
   for row in rows {
+    invariant every _, region in regions {
+      region.villages.all_distinct(code => code) and region.villages.all(code => codes.has(code))
+    }
+
+    invariant every name, region in regions {
+      every other_name, other in regions {
+        name == other_name or region.villages.all(code => not other.villages.has(code))
+      }
+    }
+
     if not codes.add(row.village) { fail FrameError.repeated_village(row.village) }
     edit region = regions.get_or_insert(row.region, Region { name: row.region, villages: [] })
     region.villages.push(row.village)

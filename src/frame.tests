@@ -16,3 +16,25 @@ test "a blank cell, a missing column and an empty frame are refused" {
   expect parse("region\nNorth\n") fails csv.RecordError { .. }
   expect parse("region,village\n") fails FrameError.no_villages
 }
+
+// Two of these differ only in case, and one needs quotes.
+table Name | text: Str {
+  lower    | "north"
+  upper    | "North"
+  comma    | "North, East"
+}
+
+test "every village is in the region that its row spells, and no other" (
+  first: Name,
+  rest: List<Name>,
+) {
+  var names: List<Name> = [first]
+  names.extend(rest)
+  rows = List.filled_by(names.size, i => "\"{names[i].text}\",V{i}\n")
+  regions = parse("region,village\n" + rows.join(""))
+  expect regions.sum(region => region.villages.size) == names.size
+  expect regions.size == Set.of(names).size and regions.map(region => region.name).is_sorted()
+  for i, name in names {
+    expect regions.any(region => region.name == name.text and region.villages.has("V{i}"))
+  }
+}

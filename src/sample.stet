@@ -12,8 +12,21 @@ fn lottery_number(seed: Str, village: Str) -> Text { codec.hex(sha256.sha256("{s
 pub fn draw(villages: [Text], seed: Str, size: SampleSize) -> List<Text> {
   claim result.size == min(size, villages.size)
   claim every village in result { villages.has(village) }
+  claim if villages.all_distinct(village => village) { result.all_distinct(village => village) }
 
   var tickets = villages.map(village => (lottery_number(seed, village), village))
   tickets.sort()
   tickets.first_items(size).map(((_, village)) => village).sorted()
+}
+
+// The same villages and the same seed always give the same sample, in whatever order they're
+// listed.
+pub proof fn draw_is_repeatable(villages: [Text], reordered: [Text], seed: Str, size: SampleSize) {
+  require is_permutation(villages, reordered)
+
+  claim draw(villages, seed, size) == draw(reordered, seed, size)
+
+  permutation_map(villages, reordered, village => (lottery_number(seed, village), village))
+  prove villages.map(village => (lottery_number(seed, village), village)).sorted()
+    == reordered.map(village => (lottery_number(seed, village), village)).sorted()
 }

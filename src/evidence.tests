@@ -62,6 +62,11 @@ test "a common pasture links nobody" {
   expect land.all(owner => compare(owner, subsidy[0]) is none)
 }
 
+test "a placeholder that many holdings have is ignored, and their own parcels still count" {
+  land = profiles(List.filled_by(each(2, 3, 9), i => farm("", none, ["0", "{i + 1}"])))
+  expect land.all(owner => owner.parcels.size == 1 and not owner.parcels.has("0"))
+}
+
 test "any two holdings score the same either way round" (a: Holding, b: Holding) {
   expect score(a, b) == score(b, a)
 }

@@ -26,6 +26,16 @@ pub type Linkage {
 pub fn link(land_list: [Holding], subsidy_list: [Holding]) -> Linkage {
   claim is_permutation(result.land, land_list) and is_permutation(result.subsidy, subsidy_list)
 
+  // The best pairs win. Two holdings that score 40 or more are only kept apart if one of them is in
+  // a pair that scores at least as much.
+  claim every i, owner in evidence.profiles(result.land) {
+    every j, claimant in evidence.profiles(result.subsidy) {
+      if evidence.compare(owner, claimant) is some(offer) {
+        is_matched_by(Pair { land: i, subsidy: j, evidence: offer }, result.pairs)
+      }
+    }
+  }
+
   // Ties go to the lowest ids, and not to whichever holding a server happened to send first.
   land = land_list.sorted_by(holding => holding.id[..])
   subsidy = subsidy_list.sorted_by(holding => holding.id[..])
@@ -40,6 +50,13 @@ pub fn link(land_list: [Holding], subsidy_list: [Holding]) -> Linkage {
 
 fn candidates(land: [Holding], subsidy: [Holding]) -> List<Pair> {
   claim every pair in result { pair.land < land.size and pair.subsidy < subsidy.size }
+  claim every i, owner in evidence.profiles(land) {
+    every j, claimant in evidence.profiles(subsidy) {
+      if evidence.compare(owner, claimant) is some(offer) {
+        result.has(Pair { land: i, subsidy: j, evidence: offer })
+      }
+    }
+  }
 
   (owners, claimants) = (evidence.profiles(land), evidence.profiles(subsidy))
   var pairs = List<Pair>()
@@ -55,16 +72,22 @@ fn candidates(land: [Holding], subsidy: [Holding]) -> List<Pair> {
 
 // Goes down the ranking, and keeps each pair whose holdings are both still free.
 fn one_to_one(ranked: [Pair]) -> List<Pair> {
+  proved require every later in 0..ranked.size {
+    every earlier in 0..later {
+      ranked[earlier].evidence.score() >= ranked[later].evidence.score()
+    }
+  }
+
   claim every pair in result { ranked.has(pair) }
   claim result.all_distinct(pair => pair.land) and result.all_distinct(pair => pair.subsidy)
 
-  // A candidate is only passed over if one of its holdings is in a pair that was kept.
-  claim every pair in ranked {
-    any chosen in result { chosen.land == pair.land or chosen.subsidy == pair.subsidy }
-  }
+  // A candidate is only passed over if one of its holdings is in a pair that's at least as good.
+  claim every pair in ranked { is_matched_by(pair, result) }
 
   var kept = List<Pair>(), taken_land = Set<Int>(), taken_subsidy = Set<Int>()
-  for pair in ranked {
+  for at, pair in ranked {
+    invariant every chosen in kept { ranked[..at].has(chosen) }
+    invariant every earlier in ranked[..at] { is_matched_by(earlier, kept) }
     invariant every i in taken_land {
       any chosen in kept { chosen.land == i }
     }
@@ -80,6 +103,13 @@ fn one_to_one(ranked: [Pair]) -> List<Pair> {
   }
 
   kept
+}
+
+spec fn is_matched_by(offer: Pair, kept: [Pair]) -> Bool {
+  any chosen in kept {
+    (chosen.land == offer.land or chosen.subsidy == offer.subsidy)
+      and chosen.evidence.score() >= offer.evidence.score()
+  }
 }
 
 pub fn Linkage.link_count(self) -> Size {

@@ -20,6 +20,11 @@ pub type Effect = moves(farms: Int) | loses_estimate | gains_estimate | still_wi
 
 // A region's outcome if it had this many more links, or fewer if it's negative.
 pub fn outcome_with(basis: Basis, more_links: Int) -> Outcome {
+  // Even a figure for links that might be wrong covers the farms that there would then be.
+  claim if result is :estimated(farms) {
+    farms.total() >= basis.tally.seen() - more_links + basis.farms_left_out
+  }
+
   estimate.of_region(Basis { ..basis, tally: basis.tally.relinked(more_links) })
 }
 
@@ -43,6 +48,11 @@ pub fn in_region(region: Survey) -> List<Doubt> {
   })
 
   claim every doubt in result { doubt.score < 80 and doubt.is_link == (doubt.score >= 55) }
+
+  claim every doubt in result {
+    doubt.region == region.region
+      and doubt.effect == effect_of(region.basis(), if doubt.is_link { -1 } else { 1 })
+  }
 
   basis = region.basis()
   var doubts = List<Doubt>()

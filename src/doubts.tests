@@ -1,4 +1,4 @@
-import ./examples { near_miss, village, village_of, weak_link, weaker_link }
+import ./examples { half_read, near_miss, village, village_of, weak_link, weaker_link }
 import ./holding { Hectares }
 import ./survey { Village }
 
@@ -38,6 +38,13 @@ test "doubts are ranked across regions by their effects, and then by how close t
 test "one pair can decide whether there's an estimate" {
   expect effects([region(2, [village("A", 6, 0, 0), weak_link("B")])]) == [("B", :loses_estimate)]
   expect effects([region(2, [village("A", 6, 0, 0), near_miss("B")])]) == [("B", :gains_estimate)]
+}
+
+test "one pair can decide whether an estimate covers a half-read village" {
+  // With the pair linked, 11 farms give 22, and 23 were seen. Apart, 12 give 24, and 24 were seen.
+  rest = [half_read("C", 12), village("A", 10, 0, 0)]
+  expect effects([region(4, rest + [near_miss("B")])]) == [("B", :loses_estimate)]
+  expect effects([region(4, rest + [weak_link("B")])]) == [("B", :gains_estimate)]
 }
 
 test "sure links, and doubts that change nothing, aren't listed" {

@@ -55,3 +55,10 @@ fn pair(code: Str, subsidy_parcels: [Text], subsidy_hectares: F64) -> Village {
 pub fn weak_link(code: Str) -> Village { pair(code, [], 2.5) }
 pub fn weaker_link(code: Str) -> Village { pair(code, [], 2.0) }
 pub fn near_miss(code: Str) -> Village { pair(code, ["8", "9"], 2.5) }
+
+// The lines of a report that are about this region, with one space between their cells.
+pub fn rows_for(region: Str, printed: Str) -> List<Text> {
+  printed.lines()
+    .map(line => line.words().list().join(" "))
+    .filter(line => line.starts_with(region))
+}

@@ -4,7 +4,7 @@ import server/scenarios {
   Behavior, CommandResult, FakeResponse, PeerRequest, Peers, checkpoint, peer_address, run_command,
   set_peer, set_peer_behavior, start_command, write_file,
 }
-import ./examples
+import ./examples { rows_for }
 import ./listing { Page }
 
 with scenarios
@@ -62,13 +62,6 @@ fn with_tool(scene: fn()) {
 fn with_settings(settings: [Str], scene: fn()) {
   files: [(Str, [u8])] = [("frame.csv", frame_csv)]
   scenarios.run(main, autostart: false, settings: settings, files: files, scene)
-}
-
-// The lines of a report that are about this region, with one space between their cells.
-fn rows_for(region: Str, printed: Str) -> List<Text> {
-  printed.lines()
-    .map(line => line.words().list().join(" "))
-    .filter(line => line.starts_with(region))
 }
 
 test "sample prints the draw, and takes all of a small region" {

@@ -21,6 +21,9 @@ const assumptions = """
 
 pub fn render(seed: Str, surveys: [Survey], max_doubts: Size = 10) -> Text {
   claim result.ends_with(assumptions)
+  claim every warning in warnings(surveys) {
+    result.contains(printf.replace_control_chars(warning))
+  }
 
   sections = [
     sample_section(seed, surveys),
@@ -117,6 +120,10 @@ fn number_table(rows: [List<Text>]) -> Text {
 }
 
 fn warning_section(surveys: [Survey]) -> Text {
+  claim every warning in warnings(surveys) {
+    result.contains(printf.replace_control_chars(warning))
+  }
+
   lines = warnings(surveys).map(warning => "- {printf.replace_control_chars(warning)}\n")
   if lines.is_empty() { "" } else { "WARNINGS\n" + lines.join("") }
 }

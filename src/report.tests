@@ -1,4 +1,4 @@
-import ./examples { half_read, near_miss, village, weak_link }
+import ./examples { half_read, near_miss, rows_for, village, weak_link }
 
 fn north() -> Survey {
   Survey {
@@ -144,4 +144,86 @@ test "what a register left out of a doubtful holding is marked, and what it sent
   text = render("\u{1b}", [Survey { region: "\u{1b}", all_villages: 2, drawn }])
   expect text.contains("(no name)") and text.contains("(no size)")
   expect not text.contains("\u{1b}") and text.count("\nTotal") == 1
+}
+
+// Kinds of region, with figures that were worked out by hand.
+table Kind | all_villages: Size | sampled: Str | listed: Int | missed: Int | variance: F64
+    | warnings: Int {
+  whole    | 4 | "4 2 2 18 8 10 36" | 72 | 8  | 17.3518 | 0
+  patchy   | 5 | "5 5 2 18 8 10 36" | 90 | 11 | 21.6898 | 3
+  thin     | 5 | "5 1 1 2 8 9 19"   | 0  | 0  | 0.0     | 1
+  doubtful | 5 | "5 5 5 10 5 6 21"  | 21 | 3  | 5.6198  | 0
+}
+
+fn Kind.survey(self, region: Str) -> Survey {
+  drawn: List<survey.Village> = match self {
+    :whole => [village("A", 9, 4, 5), village("B", 9, 4, 5)]
+    :patchy => [
+      half_read("A", 3),
+      village("B", 9, 4, 5),
+      half_read("C", 0),
+      village("D", 9, 4, 5),
+      half_read("E", 1),
+    ]
+    :thin => [village("A", 2, 8, 9)]
+    :doubtful => [
+      near_miss("A"),
+      weak_link("B"),
+      village("C", 8, 3, 4),
+      near_miss("D"),
+      weak_link("E"),
+    ]
+  }
+
+  Survey { region, all_villages: @all_villages, drawn }
+}
+
+fn figures_of(kinds: [Kind]) -> Text {
+  (listed, missed) = (kinds.sum(kind => kind.listed), kinds.sum(kind => kind.missed))
+  "{listed} {missed} {listed + missed} {kinds.sum(kind => kind.variance).sqrt().round()}"
+}
+
+type Kinds = List<Kind> where 1 <= it.size <= 6
+
+test "in any mix of regions, each has its own rows and warnings, and the total adds up" (
+  kinds: Kinds,
+) {
+  text = render("2027", List.filled_by(kinds.size, i => kinds[i].survey("R{i}")), max_doubts: 99)
+  for i, kind in kinds {
+    var expected: List<Text> = ["R{i} {kind.sampled}"]
+    expected.push(if kind is :thin { "R{i} no estimate" } else { "R{i} {figures_of([kind])}" })
+    if kind is :doubtful { expected.push("R{i} 2 29 2 20") }
+    expect rows_for("R{i}", text) == expected
+    expect text.count("- R{i} has no estimate") + text.count("in R{i} doesn't count")
+      == kind.warnings
+    expect text.count("- R{i}, village") == if kind is :doubtful { 4 } else { 0 }
+  }
+
+  estimated = kinds.count(kind => kind is not :thin)
+  label = if estimated == kinds.size { "Total" } else { "Only {estimated} of {kinds.size} regions" }
+  sums = rows_for("Total", text) + rows_for("Only", text)
+  if estimated == 0 {
+    expect sums.is_empty()
+  } else {
+    expect sums == ["{label} {figures_of(kinds)}"]
+  }
+}
+
+test "a long list of warnings or doubts is printed in full" {
+  drawn =
+    List.filled_by(400, i => if i % 2 == 0 { half_read("V{i}", 1) } else { weak_link("V{i}") })
+  text = render("2027", [Survey { region: "North", all_villages: 4000, drawn }], max_doubts: 200)
+  expect text.count("doesn't count") == 200 and text.count("if this link is wrong") == 200
+  expect not text.contains("unknown")
+}
+
+// The other tests take these words from the code, so they'd pass whatever they said.
+test "the report says what independence means, and which way it's likely to be wrong" {
+  expect render("2027", [north()])
+    .replace("\n", " ")
+    .contains(
+      "The estimates assume that the two lists are independent: being on one makes a farm no more "
+        + "and no less likely to be on the other. Two lists can't test that. If registered land helps "
+        + "to get a subsidy, or both lists tend to miss the same small farms, more are missing than is shown here."
+    )
 }

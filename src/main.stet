@@ -48,6 +48,13 @@ fn print(text: Str) {
 }
 
 fn print_sample(regions: [Region], draw: Draw) -> u8 {
+  // Both commands draw from whole regions with the user's seed and size, so they get one sample.
+  claim before sample.draw(villages, seed, size) {
+    seed == draw.seed
+      and size == draw.per_region
+      and regions.any(region => region.villages == villages)
+  }
+
   var rows = csv.Writer.for_programs(',', line_ending: :lf)
   rows.write_row(["region", "village"])
   for region in regions {
@@ -93,6 +100,12 @@ fn survey_region(region: Region, draw: Draw, land: Register, subsidy: Register) 
 }
 
 fn print_estimate(regions: [Region], draw: Draw, layout: Layout) -> u8 {
+  claim before sample.draw(villages, seed, size) {
+    seed == draw.seed
+      and size == draw.per_region
+      and regions.any(region => region.villages == villages)
+  }
+
   // The report is made as the user asked, and covers every region.
   claim before report.render(seed, surveys, max_doubts) {
     seed == draw.seed

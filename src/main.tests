@@ -2,7 +2,7 @@
 import json
 import server/scenarios {
   Behavior, CommandResult, FakeResponse, PeerRequest, Peers, checkpoint, peer_address, run_command,
-  set_peer, set_peer_behavior, start_command, write_file,
+  set_peer, set_peer_behavior, start_command, wait, write_file,
 }
 import ./examples { rows_for }
 import ./listing { Page }
@@ -219,6 +219,20 @@ test "when a register is out of order, there are warnings and no estimates" {
     run = run_command(estimate_command)
     expect run.exit_code == 1 and rows_for("Total", run.stdout).is_empty()
     expect rows_for("North", run.stdout) == ["North 4 2 0 0 0 0 0", "North no estimate"]
+  })
+}
+
+test "a register gets four calls at a time" {
+  with_tool(() => {
+    write_file("large.csv", "region,village\n" + List.filled_by(9, i => "North,N{i}\n").join(""))
+    set_peer("land", :stall)
+    set_peer("subsidy", :stall)
+    since = checkpoint()
+    process = start_command("estimate large.csv --seed 1")
+    wait(20s)
+    calls = since.outgoing_calls("GET /holdings")
+    expect calls.count(call => call.peer == "land") == 4 and calls.size == 8
+    expect process.wait_for_exit(10m) == 1
   })
 }
 

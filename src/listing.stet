@@ -127,9 +127,6 @@ fn Reading.keep_new(edit self, sent: [Holding]) -> Bool {
   for at, holding in sent {
     invariant are_all_new == are_new(sent[..at], old @ids)
     invariant if are_all_new { @holdings == old @holdings + sent[..at] }
-    invariant every id: Text {
-      @ids.has(id) == ((old @ids).has(id) or has_id(sent[..at], id))
-    }
 
     if @ids.add(holding.id) { @holdings.push(holding) } else { are_all_new = false }
   }

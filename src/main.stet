@@ -113,6 +113,12 @@ fn print_estimate(regions: [Region], draw: Draw, layout: Layout) -> u8 {
       and surveys.map(found => found.region) == regions.map(region => region.name)
   }
 
+  claim before report.render(_, surveys, _) {
+    every found in surveys {
+      any survey_region(_, _, _, _) returned made { identical(found, made) }
+    }
+  }
+
   // It's all that is printed, so no estimate goes out without its warnings and assumptions.
   claim before io.write_stdout(printed) {
     any report.render(_, _, _) returned whole { printed == whole.bytes }

@@ -11,6 +11,9 @@
 - **Were the farms of a half-read village "actually seen"?** The village may not count, yet an
   estimate below what it showed would be plainly wrong. So it adds to no figure, and such an estimate
   is replaced by a warning.
+- **How many farms did a half-read village show?** Here it's those of its longer list, which is the
+  fewest that there can be. If its two lists share few farms, nearly twice as many were seen, and an
+  estimate could be below that. Counting them would mean linking lists that are incomplete.
 
 ## Rules that must always hold
 1. The same villages and the same seed always give the same sample.

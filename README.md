@@ -56,20 +56,43 @@ and agree on `total` and `revision`, no id repeats, and the holdings add up to `
 Time grows with the square of a village's size: about 1 s for 5,000 farms, and 14 s for 20,000.
 
 ## What's proved, and what's tested
-Proved, for every input:
-- A region's sample has the size that was asked for, or the region's if that's less, and only holds
-  its own villages.
-- A list is only called complete at a last page, with no id twice and as many holdings as that page's
-  total. A village counts when both its lists are complete, and only then.
-- Each holding is linked at most once.
-- No region's estimate is below the distinct farms in its counted villages.
-- With too little overlap a region has no estimate. With enough, and no village left out, it has one.
-- Every report ends with the assumptions.
+Proved, for every input on which the code returns:
+- **The sample.** The same villages and seed give the same sample, in whatever order they're listed.
+  It has the size that was asked for, or the region's if that's less, holds only the region's own
+  villages, and has none twice. Every village that's drawn is surveyed.
+- **Complete lists.** A page is accepted if it meets the API's rules above, and only then. A complete
+  list has just the ids that were sent, and all its pages agree on the village, the total and the
+  revision. A village counts when both its lists are complete, and only then.
+- **Links.** Each holding is linked at most once, and the best pairs win. A pair is a link from 55,
+  and a doubt below 80, and none that scores 40 is overlooked. Identical parcels always score enough
+  for a link, and wholly different ones never do. A link without parcels is always weak.
+- **Farms seen.** No region's estimate is below the distinct farms in its counted villages. A village
+  that doesn't count is put down for as many farms as there were different ids on its longer list,
+  even on a page that made the list incomplete.
+- **Estimates.** A region's total is Chapman's, scaled up, to within a farm. With too little overlap a
+  region has no estimate. With enough, and no village left out, it has one.
+- **Doubts.** None is ranked after one with a smaller effect, and none that has an effect is left out
+  of the ranking.
+- **The report.** It has a warning for each region without an estimate and each village that doesn't
+  count, and it ends with the assumptions. `estimate` prints that report whole and nothing else on
+  standard output, and then exits with 0 only if there was nothing to warn of.
 
-Checked on every run: an estimate also covers the farms seen in villages that don't count, or else
-it's replaced by a warning.
+Checked on every run: an estimate also covers the farms put down for villages that don't count, or
+else it's replaced by a warning.
 
-Only tested: that the draw is repeatable and fair; reading the frame; fetching, with failing and flaky
-servers; noticing that a list changed; the scores, and that the best pairs win; the estimate's formula
-and its standard error, against simulated regions of known size; the ranking of doubts; and that the
-report prints and adds up the right figures. The scores' weights have only met made-up registers.
+Where the proofs stop:
+- They begin at the pages that the HTTP client has decoded. Farms on a page that couldn't be read
+  aren't seen, and a register that gives a false total is believed.
+- The lists of a village that doesn't count aren't linked, so it may have shown more distinct farms
+  than its longer list has. NOTES.md asks about that.
+- "Distinct farms" takes the links to be right, and the claims about scores take as given how well
+  two names, sizes or sets of parcels agree.
+- They end at the figures, and don't cover how those are laid out or what a warning's words say.
+
+Only tested: that the draw follows its recipe and is fair; that the frame's rows and the command
+line's options are read rightly; the calls, with their addresses, tokens, retries and limits, against
+failing and flaky servers; comparing names, sizes and parcels, the exact points, and ties; how a total
+is split between "on a list" and "on neither"; the standard error, against simulated regions of known
+size; the size of a doubt's effect; that the report prints and adds up the right figures, and lists as
+many doubts as were asked for; and exit codes 2 and 3. The scores' weights have only met made-up
+registers.

@@ -5,6 +5,7 @@ test "case, accents, punctuation, spacing and word order don't matter" {
   expect alike("Anna van der Meer", "Anna\u{a0}Vandermeer") == 100
   expect alike("Олена Коваль", "КОВАЛЬ ОЛЕНА") == 100
   expect alike("Ａｎａ Soﬁa", "Ana Sofia") == 100
+  expect alike("Agro ① ㈱", "Agro 1 (株)") == 100
   expect alike("राम कुमार", "कुमार राम") == 100
 }
 

@@ -4,6 +4,7 @@ fn villages(count: Size) -> List<Text> { List.filled_by(count, i => "V{i}") }
 
 test "the draw is the one that sha256sum gives" {
   expect draw(villages(10), "2027", 3) == ["V1", "V4", "V6"]
+  expect draw(villages(100), " Popis Ž 27 ", 3) == ["V55", "V6", "V73"]
   expect draw(villages(100), " Žetva 27 ", 3) == ["V15", "V16", "V32"]
 }
 

@@ -63,9 +63,10 @@ Proved, for every input on which the code returns:
 - **Complete lists.** A page is accepted if it meets the API's rules above, and only then. A complete
   list has just the ids that were sent, and all its pages agree on the village, the total and the
   revision. A village counts when both its lists are complete, and only then.
-- **Links.** Each holding is linked at most once, and the best pairs win. A pair is a link from 55,
-  and a doubt below 80, and none that scores 40 is overlooked. Identical parcels always score enough
-  for a link, and wholly different ones never do. A link without parcels is always weak.
+- **Links.** Each holding is linked at most once. Two holdings that score 40 or more are paired,
+  unless one of them is in a pair that scores at least as much. A pair is a link from 55, and a doubt
+  below 80. Identical parcels always score enough for a link, and wholly different ones never do. A
+  link without parcels is always weak.
 - **Farms seen.** No region's estimate is below the distinct farms in its counted villages. A village
   that doesn't count is put down for as many farms as there were different ids on its longer list,
   even on a page that made the list incomplete.

@@ -1,5 +1,5 @@
 // Decides which holdings of a village are the same farm in both registers.
-import ./evidence { Evidence, link_score }
+import ./evidence { Evidence, Profile, link_score }
 import ./holding { Holding }
 
 // Two holdings, by their positions in the land list and the subsidy list.
@@ -26,6 +26,10 @@ pub type Linkage {
 pub fn link(land_list: [Holding], subsidy_list: [Holding]) -> Linkage {
   claim is_permutation(result.land, land_list) and is_permutation(result.subsidy, subsidy_list)
 
+  claim every pair in result.pairs {
+    has_own_evidence(pair, evidence.profiles(result.land), evidence.profiles(result.subsidy))
+  }
+
   // The best pairs win. Two holdings that score 40 or more are only kept apart if one of them is in
   // a pair that scores at least as much.
   claim every i, owner in evidence.profiles(result.land) {
@@ -50,6 +54,10 @@ pub fn link(land_list: [Holding], subsidy_list: [Holding]) -> Linkage {
 
 fn candidates(land: [Holding], subsidy: [Holding]) -> List<Pair> {
   claim every pair in result { pair.land < land.size and pair.subsidy < subsidy.size }
+  claim every pair in result {
+    has_own_evidence(pair, evidence.profiles(land), evidence.profiles(subsidy))
+  }
+
   claim every i, owner in evidence.profiles(land) {
     every j, claimant in evidence.profiles(subsidy) {
       if evidence.compare(owner, claimant) is some(offer) {
@@ -103,6 +111,12 @@ fn one_to_one(ranked: [Pair]) -> List<Pair> {
   }
 
   kept
+}
+
+spec fn has_own_evidence(pair: Pair, owners: [Profile], claimants: [Profile]) -> Bool {
+  pair.land < owners.size
+    and pair.subsidy < claimants.size
+    and evidence.compare(owners[pair.land], claimants[pair.subsidy]) == pair.evidence
 }
 
 spec fn is_matched_by(offer: Pair, kept: [Pair]) -> Bool {

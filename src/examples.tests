@@ -24,6 +24,11 @@ pub fn broken_off(reason: Str, received: Int) -> Fetched {
   :incomplete(reason, Set.of(List.filled_by(received, i => "{i}")))
 }
 
+// A list that broke off after these holdings.
+pub fn cut_short(holdings: [Holding]) -> Fetched {
+  :incomplete("it timed out", Set.of(holdings.map(holding => Text(holding.id))))
+}
+
 pub fn village_of(code: Str, land: [Holding], subsidy: [Holding]) -> Village {
   Village { code, finding: survey.examine(complete(land), complete(subsidy)) }
 }

@@ -1,4 +1,4 @@
-import ./examples { broken_off, complete, half_read, village }
+import ./examples { broken_off, complete, cut_short, farms, half_read, village }
 
 fn north(drawn: [Village]) -> Survey { Survey { region: "North", all_villages: 4, drawn } }
 
@@ -12,12 +12,19 @@ test "the villages that count are pooled, and a half-read one adds to no tally" 
 }
 
 test "a village with no farms counts" {
-  expect north([village("A", 10, 0, 0), village("B", 0, 0, 0)]).outcome() is :estimated(farms)
-    and farms.total() == 20
+  expect north([village("A", 10, 0, 0), village("B", 0, 0, 0)]).outcome() is :estimated(found)
+    and found.total() == 20
 }
 
 test "an estimate below what a half-read village showed is withheld" {
   expect north([village("A", 10, 0, 0), half_read("B", 31)]).outcome()
+    == :withheld(:below_farms_seen)
+}
+
+test "an estimate has to cover the farms on both lists of a half-read village" {
+  // A's 10 farms stand for 40, but A and B have shown 10 + 20 + 20.
+  finding = examine(complete(farms("L", 0, 20)), cut_short(farms("S", 20, 40)))
+  expect north([village("A", 10, 0, 0), Village { code: "B", finding }]).outcome()
     == :withheld(:below_farms_seen)
 }
 
@@ -28,7 +35,7 @@ test "each list that failed gives its reason" {
 
 test "the farms seen in a village that doesn't count are those of its longer list" {
   (whole, part) = (each(0, 4, 9), each(0, 4, 9))
-  (read, broken) = (complete(examples.farms("L", 0, whole)), broken_off("404", part))
+  (read, broken) = (complete(farms("L", 0, whole)), broken_off("404", part))
   expect examine(read, broken) is :left_out(_, seen) and seen == max(whole, part)
   expect examine(broken, read) is :left_out(_, seen) and seen == max(whole, part)
 }

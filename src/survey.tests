@@ -39,3 +39,28 @@ test "the farms seen in a village that doesn't count are those of its longer lis
   expect examine(read, broken) is :left_out(_, seen) and seen == max(whole, part)
   expect examine(broken, read) is :left_out(_, seen) and seen == max(whole, part)
 }
+
+// A village whose farms are known, as far as its lists were read. Either list may have broken off.
+type Few = Int where 0 <= it <= 12
+data Sent { both: Few, land_only: Few, subsidy_only: Few, land_ends: Bool, subsidy_ends: Bool }
+type Sample = List<Sent> where it.size <= 3
+
+fn Sent.village(self) -> Village {
+  land = farms("L", 0, @land_only + @both)
+  subsidy = farms("S", @land_only, @land_only + @both + @subsidy_only)
+  finding = examine(
+    if @land_ends { complete(land) } else { cut_short(land) },
+    if @subsidy_ends { complete(subsidy) } else { cut_short(subsidy) },
+  )
+
+  Village { code: "V", finding }
+}
+
+test "whichever lists break off, each farm that was sent is seen once, and an estimate covers them" (
+  sample: Sample,
+) {
+  truth = 10 + sample.sum(sent => sent.both + sent.land_only + sent.subsidy_only)
+  region = north(sample.map(sent => sent.village()) + [village("A", 10, 0, 0)])
+  expect region.basis().tally.seen() + region.basis().farms_left_out == truth
+  if region.outcome() is :estimated(found) { expect found.total() >= truth }
+}

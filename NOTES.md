@@ -11,9 +11,6 @@
 - **Were the farms of a half-read village "actually seen"?** The village may not count, yet an
   estimate below what it showed would be plainly wrong. So it adds to no figure, and such an estimate
   is replaced by a warning.
-- **How many farms did a half-read village show?** Here it's those of its longer list, which is the
-  fewest that there can be. If its two lists share few farms, nearly twice as many were seen, and an
-  estimate could be below that. Counting them would mean linking lists that are incomplete.
 
 ## Rules that must always hold
 1. The same villages and the same seed always give the same sample.
@@ -30,8 +27,9 @@
 - A call has 30 s, and is tried up to four times. A page may have 16 MiB. Redirects aren't followed.
 - A 404 or one unreadable holding makes a list incomplete. A village with no farms has to be sent
   with a total of 0, and it counts.
-- The farms seen in a village that doesn't count are those of the longer list, as far as it was read.
-  That includes a page that made the list incomplete, unless it was unreadable or another village's.
+- The farms seen in a village that doesn't count are those of both lists, as far as they were read,
+  linked in the usual way. That includes a page that made a list incomplete, unless it was unreadable
+  or another village's. Such a village's doubtful links aren't listed.
 - Holdings are only linked within a village. Two entries of one register are always two farms.
 - Names and parcels are compared without case, accents or punctuation, and parcels without leading
   zeros. Names may differ in word order, and by initials and typos at some cost.

@@ -68,8 +68,8 @@ Proved, for every input on which the code returns:
   below 80. Identical parcels always score enough for a link, and wholly different ones never do. A
   link without parcels is always weak.
 - **Farms seen.** No region's estimate is below the distinct farms in its counted villages. A village
-  that doesn't count is put down for as many farms as there were different ids on its longer list,
-  even on a page that made the list incomplete.
+  that doesn't count is put down for the distinct farms on both its lists, as far as they were read,
+  even on a page that made a list incomplete.
 - **Estimates.** A region's total is Chapman's, scaled up, to within a farm. With too little overlap a
   region has no estimate. With enough, and no village left out, it has one.
 - **Doubts.** None is ranked after one with a smaller effect, and none that has an effect is left out
@@ -84,8 +84,6 @@ else it's replaced by a warning.
 Where the proofs stop:
 - They begin at the pages that the HTTP client has decoded. Farms on a page that couldn't be read
   aren't seen, and a register that gives a false total is believed.
-- The lists of a village that doesn't count aren't linked, so it may have shown more distinct farms
-  than its longer list has. NOTES.md asks about that.
 - "Distinct farms" takes the links to be right, and the claims about scores take as given how well
   two names, sizes or sets of parcels agree.
 - They end at the figures, and don't cover how those are laid out or what a warning's words say.

@@ -12,7 +12,7 @@ pub data Basis {
   tally: Tally,  // of the villages that count
   counted_villages: Size,
   all_villages: Size,
-  farms_left_out: Size = 0,  // At least this many were seen in villages that don't count.
+  farms_left_out: Size = 0,  // that were seen in villages that don't count
 } where counted_villages <= all_villages
 
 // Farms in the whole region that are on at least one list, and on neither.

@@ -20,14 +20,8 @@ pub fn complete(holdings: [Holding]) -> Fetched {
   :complete(list)
 }
 
-pub fn broken_off(reason: Str, received: Int) -> Fetched {
-  :incomplete(reason, Set.of(List.filled_by(received, i => "{i}")))
-}
-
 // A list that broke off after these holdings.
-pub fn cut_short(holdings: [Holding]) -> Fetched {
-  :incomplete("it timed out", Set.of(holdings.map(holding => Text(holding.id))))
-}
+pub fn cut_short(holdings: [Holding]) -> Fetched { :incomplete("it timed out", copy holdings) }
 
 pub fn village_of(code: Str, land: [Holding], subsidy: [Holding]) -> Village {
   Village { code, finding: survey.examine(complete(land), complete(subsidy)) }
@@ -41,7 +35,7 @@ pub fn village(code: Str, both: Int, land_only: Int, subsidy_only: Int) -> Villa
 // A village whose subsidy list couldn't be read.
 pub fn half_read(code: Str, land_size: Int) -> Village {
   land = complete(farms("L", 0, land_size))
-  Village { code, finding: survey.examine(land, broken_off("it timed out", 0)) }
+  Village { code, finding: survey.examine(land, cut_short([])) }
 }
 
 // A village with one pair of holdings, which have the same name and these parcels and sizes.

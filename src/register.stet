@@ -2,11 +2,20 @@
 import error
 import settings
 import web
+import ./holding { Holding }
 import ./listing { CompleteList, Page, Reading }
 
 pub type Register { api: web.Client }
 
-pub type Fetched = complete(CompleteList) | incomplete(reason: Text, ids_received: Set<Text>)
+pub type Fetched = complete(CompleteList) | incomplete(reason: Text, received: List<Holding>)
+
+// All that the register sent, whether or not it's the whole list.
+pub fn Fetched.holdings(self) -> [Holding] {
+  match self {
+    :complete(list) => list.holdings
+    :incomplete(_, received) => received
+  }
+}
 
 pub fn land() -> Register {
   url = settings.url("LAND_URL") else fail error.other("LAND_URL isn't set")
@@ -41,9 +50,10 @@ pub fn Register.fetch(self, village: Str) -> Fetched {
     }
   }
 
-  // An incomplete one has the id of every holding that was sent for this village, and no other.
-  claim if result is :incomplete(_, ids) {
-    every id: Text { ids.has(id) == was_received(village, id) }
+  // An incomplete one has each holding that was sent for this village once, and no other.
+  claim if result is :incomplete(_, received) {
+    received.all_distinct(holding => holding.id)
+      and every id: Text { listing.has_id(received, id) == was_received(village, id) }
   }
 
   // A list is complete if no call failed and no page was refused, and only then.
@@ -56,7 +66,7 @@ pub fn Register.fetch(self, village: Str) -> Fetched {
       error.Error(e) => e.operator_message()
     }
 
-    return :incomplete(reason, reading.ids)
+    return :incomplete(reason, reading.holdings)
   }
 
   :complete(list)

@@ -7,6 +7,8 @@ fn fetch_from(edit http: web.FakeHttp) -> Fetched {
   with Http = edit http { at("https://land.example/api", none).fetch("A&B 1") }
 }
 
+fn ids(holdings: [Holding]) -> List<Text> { holdings.map(holding => Text(holding.id)) }
+
 test "it follows the cursor, and tries a failed page again" {
   var http = web.FakeHttp {
     replies: [web.reply(200, first_page), web.reply(500), web.reply(200, last_page)],
@@ -19,27 +21,27 @@ test "it follows the cursor, and tries a failed page again" {
 test "a list whose second page can't be read is incomplete" {
   second = each(web.reply(404), web.reply(401), web.reply(200, last_page[..40]), web.reply(204))
   var http = web.FakeHttp { replies: [web.reply(200, first_page), second] }
-  expect fetch_from(edit http) is :incomplete(_, ids) and ids.keys() == ["a"]
+  expect fetch_from(edit http) is :incomplete(_, received) and ids(received) == ["a"]
 }
 
 test "a 404 isn't an empty list" {
   var http = web.FakeHttp { replies: [web.reply(404)] }
-  expect fetch_from(edit http) is :incomplete(reason, ids)
-    and ids.is_empty()
+  expect fetch_from(edit http) is :incomplete(reason, received)
+    and received.is_empty()
     and reason.contains("404")
 }
 
 test "a server that ignores the cursor is given up on" {
   var http = web.FakeHttp { replies: [web.reply(200, first_page), web.reply(200, first_page)] }
-  expect fetch_from(edit http) is :incomplete("a holding was sent twice", ids)
-    and ids.keys() == ["a"]
+  expect fetch_from(edit http) is :incomplete("a holding was sent twice", received)
+    and ids(received) == ["a"]
 }
 
 // Returns the ids that were seen in a list that goes wrong on this second page.
 fn seen_with(second_page: Str) -> Text {
   var http = web.FakeHttp { replies: [web.reply(200, first_page), web.reply(200, second_page)] }
-  :incomplete(_, ids) = fetch_from(edit http) else panic("the second page has a flaw")
-  ids.keys().join("")
+  :incomplete(_, received) = fetch_from(edit http) else panic("the second page has a flaw")
+  ids(received).join("")
 }
 
 test "the farms after a repeated holding were seen too" {
@@ -77,5 +79,5 @@ test "a page may have 16 MiB, and no more" {
 test "one unreadable holding makes the list incomplete" {
   body = `{"village":"A&B 1","total":1,"holdings":[{"id":"a"},{"holder":"Ana Petrova"}]}`
   var http = web.FakeHttp { replies: [web.reply(200, body)] }
-  expect fetch_from(edit http) is :incomplete(_, ids) and ids.is_empty()
+  expect fetch_from(edit http) is :incomplete(_, received) and received.is_empty()
 }

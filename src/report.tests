@@ -106,7 +106,7 @@ test "each reason for having no estimate is given, and no figure is" {
 }
 
 test "a village that doesn't count is named with both registers' reasons" {
-  finding = survey.examine(examples.broken_off("no answer", 0), examples.broken_off("404", 0))
+  finding = survey.examine(:incomplete("no answer", []), :incomplete("404", []))
   drawn = [village("A", 10, 0, 0), survey.Village { code: "B", finding }]
   expect warnings([Survey { region: "South", all_villages: 2, drawn }])
     == ["Village B in South doesn't count (land register: no answer; subsidy register: 404)."]

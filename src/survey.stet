@@ -1,5 +1,6 @@
 // What was found in the villages of a region's sample, and which of them count.
 import ./estimate { Basis, Outcome }
+import ./holding { Holding }
 import ./linkage { Linkage }
 import ./register { Fetched }
 import ./tally { Tally }
@@ -17,31 +18,22 @@ pub fn examine(land: Fetched, subsidy: Fetched) -> Finding {
     is_permutation(found.land, owners.holdings) and is_permutation(found.subsidy, paid.holdings)
   }
 
-  // A village that doesn't count still showed as many farms as came on its longer list.
-  claim if result is :left_out(_, farms_seen) {
-    farms_seen == max(holdings_sent(land), holdings_sent(subsidy))
-  }
+  // Whether it counts or not, its farms are all that either register sent, with each link as one.
+  claim result.farms_seen()
+    == distinct_farms(linkage.link(holdings_sent(land), holdings_sent(subsidy)))
 
-  // Whether it counts or not, no village is put down for fewer farms than either register sent.
-  claim result.farms_seen() >= holdings_sent(land) and result.farms_seen() >= holdings_sent(subsidy)
+  // No village is put down for fewer farms than either register sent.
+  claim result.farms_seen() >= max(holdings_sent(land).size, holdings_sent(subsidy).size)
 
   claim if result is :left_out(reasons, _) { not reasons.is_empty() }
 
-  if land is :complete(owners) and subsidy is :complete(paid) {
-    return :counted(linkage.link(owners.holdings, paid.holdings))
-  }
+  found = linkage.link(land.holdings(), subsidy.holdings())
+  if land is :complete(_) and subsidy is :complete(_) { return :counted(found) }
 
   var reasons = List<Text>()
   if land is :incomplete(reason, _) { reasons.push("land register: {reason}") }
   if subsidy is :incomplete(reason, _) { reasons.push("subsidy register: {reason}") }
-  :left_out(reasons, max(received(land), received(subsidy)))
-}
-
-fn received(fetched: Fetched) -> Size {
-  match fetched {
-    :complete(list) => list.holdings.size
-    :incomplete(_, ids) => ids.size
-  }
+  :left_out(reasons, tally.of_village(found).seen())
 }
 
 // Returns one for each village that counts.
@@ -114,16 +106,19 @@ pub fn Survey.outcome(self) -> Outcome {
 
 pub spec fn Finding.farms_seen(self) -> Int {
   match self {
-    :counted(found) =>
-      found.land.size + found.subsidy.size - found.pairs.count(pair => pair.is_link())
+    :counted(found) => distinct_farms(found)
     :left_out(_, farms_seen) => farms_seen
   }
 }
 
-pub spec fn holdings_sent(fetched: Fetched) -> Int {
+spec fn distinct_farms(found: Linkage) -> Int {
+  found.land.size + found.subsidy.size - found.pairs.count(pair => pair.is_link())
+}
+
+spec fn holdings_sent(fetched: Fetched) -> [Holding] {
   match fetched {
-    :complete(list) => list.holdings.size
-    :incomplete(_, ids_received) => ids_received.size
+    :complete(list) => list.holdings
+    :incomplete(_, received) => received
   }
 }
 

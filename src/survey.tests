@@ -1,4 +1,4 @@
-import ./examples { broken_off, complete, cut_short, farms, half_read, village }
+import ./examples { complete, cut_short, farms, half_read, village }
 
 fn north(drawn: [Village]) -> Survey { Survey { region: "North", all_villages: 4, drawn } }
 
@@ -29,13 +29,15 @@ test "an estimate has to cover the farms on both lists of a half-read village" {
 }
 
 test "each list that failed gives its reason" {
-  expect examine(broken_off("no answer", 3), broken_off("404", 5)) is :left_out(reasons, 5)
+  land = Fetched.incomplete("no answer", farms("L", 0, 3))
+  subsidy = Fetched.incomplete("404", farms("S", 0, 5))
+  expect examine(land, subsidy) is :left_out(reasons, 5)
     and reasons == ["land register: no answer", "subsidy register: 404"]
 }
 
-test "the farms seen in a village that doesn't count are those of its longer list" {
+test "a village that doesn't count shows just its longer list, if the other has no new farms" {
   (whole, part) = (each(0, 4, 9), each(0, 4, 9))
-  (read, broken) = (complete(farms("L", 0, whole)), broken_off("404", part))
+  (read, broken) = (complete(farms("L", 0, whole)), cut_short(farms("S", 0, part)))
   expect examine(read, broken) is :left_out(_, seen) and seen == max(whole, part)
   expect examine(broken, read) is :left_out(_, seen) and seen == max(whole, part)
 }

@@ -74,3 +74,9 @@ test "each pair carries the evidence of its own two holdings" (a: List<Sketch>, 
     pair => evidence.compare(owners[pair.land], claimants[pair.subsidy]) == pair.evidence
   )
 }
+
+test "a farm that's the same in both lists is linked, though its neighbors list its parcels too" {
+  land = [farm("L1", "Ana Petrova", ["1", "2"]), farm("L2", "Boris Iliev", ["1", "7"])]
+  subsidy = [farm("S1", "Ana Petrova", ["1", "2"]), farm("S2", "Vera Koleva", ["2", "8"])]
+  expect linked_ids(link(land, subsidy)) == ["L1=S1"]
+}

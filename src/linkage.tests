@@ -80,3 +80,24 @@ test "a farm that's the same in both lists is linked, though its neighbors list 
   subsidy = [farm("S1", "Ana Petrova", ["1", "2"]), farm("S2", "Vera Koleva", ["2", "8"])]
   expect linked_ids(link(land, subsidy)) == ["L1=S1"]
 }
+
+// Whether a neighbor lists one of a farm's parcels too, in each register.
+data Sharing { in_land: Bool, in_subsidy: Bool }
+
+test "whatever its neighbors list, a farm that's the same in both lists is linked" (
+  parcels: List<Sharing>,
+) {
+  ana = Holding {
+    id: "A",
+    holder: "Ana Petrova",
+    parcels: List.filled_by(parcels.size, i => "{i}"),
+  }
+
+  var land: List<Holding> = [ana], subsidy: List<Holding> = [ana]
+  for i, parcel in parcels {
+    if parcel.in_land { land.push(farm("L{i}", "Boris Iliev", ["{i}"])) }
+    if parcel.in_subsidy { subsidy.push(farm("S{i}", "Vera Koleva", ["{i}"])) }
+  }
+
+  expect linked_ids(link(land, subsidy)) == ["A=A"]
+}

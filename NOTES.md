@@ -33,7 +33,8 @@
 - Holdings are only linked within a village. Two entries of one register are always two farms.
 - Names and parcels are compared without case, accents or punctuation, and parcels without leading
   zeros. Names may differ in word order, and by initials and typos at some cost.
-- A parcel that one list gives to several holdings is ignored in that list. A size of 0 is unknown.
+- A parcel that one list gives to several holdings is ignored in that list, and in any holding of the
+  other list while it's compared with one of those. A size of 0 is unknown.
 - Unknown parcels score 20, an unknown size 5 and an unknown name 0. Ties go to the lowest ids.
 - If a region has no estimate, there's no total, only a sum that's labeled as of the other regions.
 - The standard error is "unknown" if one village stands for several, and then so is the total's.

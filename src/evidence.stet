@@ -17,13 +17,18 @@ pub const link_score = 55
 pub const sure_score = 80
 
 // A holding, prepared for comparing.
-pub type Profile { parcels: Set<Text>, name: Name, hectares: Hectares? }
+pub type Profile {
+  parcels: Set<Text>,
+  shared_parcels: Set<Text>,  // Its list gives these to other holdings too.
+  name: Name,
+  hectares: Hectares?,
+}
 
 // How well each fact agrees, or none if either register lacks it.
 pub data Evidence { parcels: Percent?, name: Percent, size: Percent? }
 
 // Prepares one register's list of a village. A parcel that it gives to several holdings, such as a
-// common pasture or a placeholder, identifies none of them and is left out.
+// common pasture or a placeholder, identifies none of them and is set apart.
 pub fn profiles(holdings: [Holding]) -> List<Profile> {
   claim result.size == holdings.size
 
@@ -34,6 +39,7 @@ pub fn profiles(holdings: [Holding]) -> List<Profile> {
 
   holdings.map(holding => Profile {
     parcels: parcel_keys(holding).filter(parcel => holders.get(parcel) == 1),
+    shared_parcels: parcel_keys(holding).filter(parcel => holders.get(parcel) != 1),
     name: Name(holding.holder else ""),
     hectares: holding.hectares,
   })
@@ -72,11 +78,14 @@ pub fn compare(a: Profile, b: Profile) -> Evidence? {
   if found.score() < near_miss_score { none } else { found }
 }
 
-// The share of both holdings' parcels that the other one has too.
+// The share of both holdings' parcels that the other one has too. One that they both have, but that
+// either shares with a neighbor, is neither for nor against them.
 fn parcel_agreement(a: Profile, b: Profile) -> Percent? {
-  if a.parcels.is_empty() or b.parcels.is_empty() { return none }
+  of_a = a.parcels.size - b.shared_parcels.count(parcel => a.parcels.has(parcel))
+  of_b = b.parcels.size - a.shared_parcels.count(parcel => b.parcels.has(parcel))
+  if of_a == 0 or of_b == 0 { return none }
   in_common = a.parcels.count(parcel => b.parcels.has(parcel))
-  100 * 2 * in_common / (a.parcels.size + b.parcels.size)
+  100 * 2 * in_common / (of_a + of_b)
 }
 
 // The smaller size as a share of the larger. Registers write 0 for a size that they don't know.

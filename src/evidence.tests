@@ -62,6 +62,14 @@ test "a common pasture links nobody" {
   expect land.all(owner => compare(owner, subsidy[0]) is none)
 }
 
+test "a parcel that one list shares is neither for nor against the holdings that have it" {
+  subsidy = profiles([farm("Ana Petrova", 4.0, ["12", "40"]), farm("Boris Iliev", 1.0, ["12"])])
+  (parcel, expected) = each(("12", 20 + 45), ("13", 45))
+  owner = profiles([farm("Ana Petrova", 4.0, [parcel])])[0]
+  expect compare(owner, subsidy[0])?.score() == expected
+  expect compare(subsidy[0], owner)?.score() == expected
+}
+
 test "a placeholder that many holdings have is ignored, and their own parcels still count" {
   land = profiles(List.filled_by(each(2, 3, 9), i => farm("", none, ["0", "{i + 1}"])))
   expect land.all(owner => owner.parcels.size == 1 and not owner.parcels.has("0"))

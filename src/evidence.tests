@@ -45,6 +45,16 @@ test "only a parcel's case, accents, punctuation and leading zeros are ignored" 
   expect parcel_key("12/3") != parcel_key("1/23") and parcel_key("12/3") != parcel_key("3/12")
 }
 
+test "a parcel's letters and numbers may be written together or apart" {
+  (one, other) = each(("12a", "12/a"), ("AB-12", "AB12"), ("AB012", "A.B. 12"), ("0A 0012", "A12"))
+  expect score(farm("Ana Petrova", 4.0, [one]), farm("Ana Petrova", 4.0, [other])) == 100
+}
+
+test "a raised number or a fraction isn't part of the number before it" {
+  expect parcel_key("12²") == parcel_key("12/2") and parcel_key("12²") != parcel_key("122")
+  expect parcel_key("12½") == parcel_key("12 1/2") and parcel_key("12½") != parcel_key("121/2")
+}
+
 test "an unknown size scores 5, and an unknown name 0" {
   expect score(ana(), Holding { ..ana(), hectares: none }) == 55 + 30 + 5
   expect score(ana(), Holding { ..ana(), holder: none }) == 55 + 15

@@ -92,3 +92,46 @@ test "any two holdings score the same either way round" (a: Holding, b: Holding)
 test "a name can't add more than a perfect one, so it's safe to skip" (found: Evidence) {
   expect 0 <= found.score() <= Evidence { ..found, name: 100 }.score() <= 100
 }
+
+// A parcel is a row of letters and numbers. Few of each are used, so that parcels often look alike.
+table Part | plain: Str | fancy: Str {
+  a        | "a"        | "Á"
+  b        | "b"        | "B"
+  one      | "1"        | "001"
+  ten      | "10"       | "010"
+  eleven   | "11"       | "１１"
+}
+
+table Gap | text: Str {
+  nothing | ""
+  space   | " "
+  slash   | "/"
+  dash    | " - "
+}
+
+data Written { gap: Gap, part: Part, is_fancy: Bool }
+type Spelling = List<Written> where it.size <= 4
+
+fn spelled(parts: [Written]) -> Text {
+  var text = "", follows_number = false
+  for written in parts {
+    is_number = written.part is not :a | :b
+    text.add(
+      if is_number and follows_number and written.gap is :nothing { "." } else { written.gap.text }
+    )
+    text.add(if written.is_fancy { written.part.fancy } else { written.part.plain })
+    follows_number = is_number
+  }
+
+  text
+}
+
+test "however they're written, two parcels are one just if they have the same letters and numbers" (
+  one: Spelling,
+  other: Spelling,
+) {
+  key = parcel_key(spelled(one))
+  expect key == parcel_key(one.map(written => written.part.plain).join("-"))
+  expect (key == parcel_key(spelled(other)))
+    == (one.map(written => written.part) == other.map(written => written.part))
+}

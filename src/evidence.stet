@@ -1,4 +1,5 @@
 // Scores the evidence that two holdings are one farm, out of 100 points.
+import unicode
 import ./holding { Hectares, Holding }
 import ./names { Name, Percent }
 
@@ -49,9 +50,26 @@ fn parcel_keys(holding: Holding) -> Set<Text> {
   Set.of(holding.parcels.map(parcel => parcel_key(parcel)).filter(key => not key.is_empty()))
 }
 
-// "AB-012/3" and "ab 12.3" are one parcel, but "12/3" and "1/23" aren't.
+// "AB-012/3" and "ab12.3" are one parcel, but "12/3" and "1/23" aren't, so a gap only matters
+// between two numbers.
 fn parcel_key(written: Str) -> Text {
-  names.plain_words(written).map(part => without_leading_zeros(part)).join("/")
+  // Without a space, "12²" would be made plain as 122.
+  spaced = runs(written, c => unicode.category(c) is :other_number).join(" ")
+
+  var key = ""
+  for word in names.plain_words(spaced) {
+    for part in runs(without_leading_zeros(word), c => c.is_digit()) {
+      if part[0].is_digit() and key.bytes.last() is some('0'..='9') { key.push('/') }
+      key.add(without_leading_zeros(part))
+    }
+  }
+
+  key
+}
+
+// Cuts text wherever the test's answer changes.
+fn runs(text: Str, is_of_kind: fn(Char) -> Bool) -> List<Text> {
+  text.char_list().chunks_by(is_of_kind).map(run => Text.from_chars(run))
 }
 
 fn without_leading_zeros(part: Str) -> Text {

@@ -9,6 +9,12 @@ test "case, accents, punctuation, spacing and word order don't matter" {
   expect alike("राम कुमार", "कुमार राम") == 100
 }
 
+test "punctuation doesn't matter when the words are in another order too" {
+  expect alike("Anne-Marie Roux", "ROUX Annemarie") == 100
+  expect alike("Sean O'Brien", "OBRIEN, Sean") == 100
+  expect alike("Anna van der Meer", "Vandermeer, Anna") == 100
+}
+
 test "a typo, an initial or a middle name costs a little" {
   expect alike("Jan Kowalski", "Jan Kowalsky") == 93
   expect alike("Jan Kowalski", "J. Kowalski") == 90

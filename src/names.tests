@@ -56,3 +56,21 @@ test "the edit distance is what its definition gives" (a: ShortWord, b: ShortWor
   other: List<Char> = b.map(letter => letter)
   expect edit_distance(one, other) == plain_distance(one, other)
 }
+
+// One register may cut a word in pieces, and the other close it up and put it somewhere else.
+data Word { pieces: Pieces, gap: Gap, is_cut_in_first: Bool, place_in_second: u8 }
+type Piece = Text where it is "o" | "an" | "anne" | "van" | "der"
+type Pieces = List<Piece> where 1 <= it.size <= 3
+type Gap = Text where it is "" | " " | "-" | "'"
+
+fn Word.written(self, is_cut: Bool) -> Text {
+  @pieces.map(piece => Text(piece)).join(if is_cut { @gap } else { "" })
+}
+
+test "a name is the same in any order, whichever of its words are closed up" (words: List<Word>) {
+  first = words.map(word => word.written(word.is_cut_in_first))
+  second = words
+    .sorted_by(word => word.place_in_second)
+    .map(word => word.written(not word.is_cut_in_first))
+  expect alike(first.join(" "), second.join(", ")) == if words.is_empty() { 0 } else { 100 }
+}

@@ -33,7 +33,8 @@
 - Holdings are only linked within a village. Two entries of one register are always two farms.
 - Names and parcels are compared without case, accents or punctuation, and parcels without leading
   zeros. Two numbers stay apart, so 12a is 12/a, but 1/23 isn't 12/3, and 12² isn't 122.
-- Names may differ in word order, and by initials and typos at some cost.
+- Names may differ in word order and in which words are closed up, and by initials and typos at some
+  cost.
 - A parcel that one list gives to several holdings is ignored in that list, and in any holding of the
   other list while it's compared with one of those. A size of 0 is unknown.
 - Unknown parcels score 20, an unknown size 5 and an unknown name 0. Ties go to the lowest ids.

@@ -38,7 +38,32 @@ pub fn likeness(a: Name, b: Name) -> Percent {
     }
   }
 
+  match_closed_up(a, b, edit best_in_a, edit best_in_b)
+  match_closed_up(b, a, edit best_in_b, edit best_in_a)
   (best_in_a.sum() + best_in_b.sum()) / (a.words.size + b.words.size)
+}
+
+// Gives full marks where one name's "Annemarie" is the other's "Anne-Marie".
+fn match_closed_up(closed: Name, cut: Name, edit best_in_closed: [Int], edit best_in_cut: [Int]) {
+  for i, word in closed.words {
+    for start in 0..cut.words.size {
+      count = pieces_spelling(word, cut.words[start..]) else continue
+      best_in_closed[i] = 100
+      for j in start..start + count { best_in_cut[j] = 100 }
+    }
+  }
+}
+
+// Returns how many of the first pieces spell the word, if they do.
+fn pieces_spelling(word: [Char], pieces: [List<Char>]) -> Size? {
+  var spelled = 0
+  for at, piece in pieces {
+    if not word[spelled..].starts_with(piece) { return none }
+    spelled += piece.size
+    if spelled == word.size { return at + 1 }
+  }
+
+  none
 }
 
 fn word_likeness(a: [Char], b: [Char]) -> Percent {

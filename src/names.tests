@@ -15,6 +15,12 @@ test "punctuation doesn't matter when the words are in another order too" {
   expect alike("Anna van der Meer", "Vandermeer, Anna") == 100
 }
 
+test "only a whole word, with its pieces in order, is closed up" {
+  expect alike("Anne-Marie Roux", "ROUX Marieanne") < 80
+  expect alike("Anne-Marie Roux", "ROUX Annemarieke") < 80
+  expect alike("Anne-Marie Roux", "Annemarie Petit") == 60
+}
+
 test "a typo, an initial or a middle name costs a little" {
   expect alike("Jan Kowalski", "Jan Kowalsky") == 93
   expect alike("Jan Kowalski", "J. Kowalski") == 90

@@ -17,6 +17,16 @@ test "a blank cell, a missing column and an empty frame are refused" {
   expect parse("region,village\n") fails FrameError.no_villages
 }
 
+test "any kind of space is trimmed, such as a spreadsheet's no-break one" {
+  space = each("\u{a0}", "\u{2009}", "\u{3000}")
+  expect parse("region,village\nNorth,N1\nNorth{space},{space}N2\n")
+    == [Region { name: "North", villages: ["N1", "N2"] }]
+  expect parse("region,village\nNorth,N1\nNorth,N1{space}\n") fails FrameError.repeated_village(
+    "N1"
+  )
+  expect parse("region,village\nNorth,{space}\n") fails csv.RecordError { line: 2, .. }
+}
+
 // Two of these differ only in case, and one needs quotes.
 table Name | text: Str {
   lower    | "north"

@@ -1,5 +1,6 @@
 // The sampling frame: the census unit's own list of every village, and the region that it's in.
 import csv
+import unicode
 
 pub data Region { name: Text, villages: List<Text> }
 
@@ -14,7 +15,7 @@ pub FrameError is Shown {
   }
 }
 
-type Cell = Text where not it.is_empty(), "can't be blank"
+type Cell = Text where not unicode.trim(it).is_empty(), "can't be blank"
 data Row is csv.Csv { region: Cell, village: Cell }
 
 // Reads CSV with the columns region and village, and returns the regions in order of name.
@@ -47,9 +48,11 @@ pub fn parse(text: Str) -> List<Region> {
       }
     }
 
-    if not codes.add(row.village) { fail FrameError.repeated_village(row.village) }
-    edit region = regions.get_or_insert(row.region, Region { name: row.region, villages: [] })
-    region.villages.push(row.village)
+    // `trim_cells` only knows spaces and tabs.
+    (region_name, village) = (unicode.trim(row.region), unicode.trim(row.village))
+    if not codes.add(village) { fail FrameError.repeated_village(village) }
+    edit region = regions.get_or_insert(region_name, Region { name: region_name, villages: [] })
+    region.villages.push(village)
   }
 
   regions.values().sorted_by(region => region.name[..])

@@ -84,6 +84,9 @@ pub fn Survey.outcome(self) -> Outcome {
     farms.listed + farms.missed >= @drawn.sum(village => village.finding.farms_seen())
   }
 
+  // All that's proved of the estimator holds of a survey's outcome.
+  claim result == estimate.of_region(@basis())
+
   // There's no estimate without 7 links, and links for a tenth of the shorter list.
   spec links = @drawn.sum(village => if village.finding is :counted(found) {
     found.pairs.count(pair => pair.is_link())

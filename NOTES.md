@@ -11,6 +11,20 @@
 - **Were the farms of a half-read village "actually seen"?** The village may not count, yet an
   estimate below what it showed would be plainly wrong. So it adds to no figure, and such an estimate
   is replaced by a warning.
+- **Is "on a list" an estimate that has to cover the farms seen?** Here only "all farms" is. With a
+  village left out, a report can say 36 on a list and 40 in all, though 38 were seen. Withholding
+  that too would cost a fully drawn region its estimate about half the times that a village fails.
+- **Were the farms on an unreadable page seen?** Here they weren't, even if only one holding on it is
+  bad. So an estimate of 20 can stand beside a warning about a page that had 99 good holdings. The
+  alternative is to read a page one holding at a time.
+- **Should one address for both registers be refused?** It's allowed, since the tokens could choose
+  the register. If it's a slip, the report says that no farm is missing, and gives no warning.
+- **Should a list of several pages need a `revision`?** It doesn't, so if one holding is removed and
+  another added between two pages, a holding can be skipped and the village still counts.
+- **Should a village that's empty in just one register get a warning?** It gets none. A register that
+  answers an unknown code with a total of 0, and not a 404, makes all its farms look unshared.
+- **Is a second good partner a doubt?** If two holdings both score enough to be linked with a third,
+  the loser counts as a farm of its own and isn't listed, though it may be one farm entered twice.
 
 ## Rules that must always hold
 1. The same villages and the same seed always give the same sample.

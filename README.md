@@ -53,7 +53,8 @@ and agree on `total` and `revision`, no id repeats, and the holdings add up to `
 - **Doubts.** Weak links and near misses are ranked by how far the total would move if that one pair
   were decided the other way. One that decides whether there's an estimate at all comes first.
 
-Time grows with the square of a village's size: about 1 s for 5,000 farms, and 14 s for 20,000.
+Time grows with the square of a village's size: 1 to 2 s for 5,000 farms, and about 17 s for 20,000.
+It takes about three times as long if a register has no parcels.
 
 ## What's proved, and what's tested
 Proved, for every input on which the code returns:
@@ -65,8 +66,8 @@ Proved, for every input on which the code returns:
   revision. A village counts when both its lists are complete, and only then.
 - **Links.** Each holding is linked at most once. Two holdings that score 40 or more are paired,
   unless one of them is in a pair that scores at least as much. A pair is a link from 55, and a doubt
-  below 80. Identical parcels always score enough for a link, and wholly different ones never do. A
-  link without parcels is always weak.
+  below 80. Parcels that agree in full are enough for a link, and parcels that don't agree at all
+  rule one out. A link with no parcels to compare is always weak.
 - **Farms seen.** No region's estimate is below the distinct farms in its counted villages. A village
   that doesn't count is put down for the distinct farms on both its lists, as far as they were read,
   even on a page that made a list incomplete.
@@ -85,7 +86,8 @@ Where the proofs stop:
 - They begin at the pages that the HTTP client has decoded. Farms on a page that couldn't be read
   aren't seen, and a register that gives a false total is believed.
 - "Distinct farms" takes the links to be right, and the claims about scores take as given how well
-  two names, sizes or sets of parcels agree.
+  two names, sizes or sets of parcels agree. A parcel that a list gives to several holdings is no
+  evidence either way, so two holdings that have only such parcels are compared as if they had none.
 - They end at the figures, and don't cover how those are laid out or what a warning's words say.
 
 Only tested: that the draw follows its recipe and is fair; that the frame's rows and the command

@@ -4,7 +4,8 @@ import server/scenarios {
   Behavior, CommandResult, FakeResponse, PeerRequest, Peers, checkpoint, peer_address, run_command,
   set_peer, set_peer_behavior, start_command, wait, write_file,
 }
-import ./examples { rows_for }
+import ./examples { farms, rows_for }
+import ./holding { Holding }
 import ./listing { Page }
 
 with scenarios
@@ -19,6 +20,7 @@ shared type Registers {
   has_tenants: Bool = false,  // The subsidies go to other people, so every link is weak.
   land_token: Text? = none,
   subsidy_token: Text? = "subsidy-placeholder",
+  pages: Map<(Text, Text), Text> = Map(),  // in place of a register's usual list of a village
 }
 
 Registers is Peers {
@@ -30,8 +32,9 @@ Registers is Peers {
     is_land = request.peer == "land"
     token = if is_land { @land_token } else { @subsidy_token }
     expect request.header("authorization") == token.map(text => "Bearer {text}")
+    if @pages.get((request.peer, village)) is some(body) { return FakeResponse { body } }
 
-    var all = if is_land { examples.farms("L", 0, 13) } else { examples.farms("S", 4, 18) }
+    var all = if is_land { farms("L", 0, 13) } else { farms("S", 4, 18) }
     if @has_tenants and not is_land {
       for edit holding in all { holding.holder = "Boris Iliev" }
     }
@@ -62,6 +65,10 @@ fn with_tool(scene: fn()) {
 fn with_settings(settings: [Str], scene: fn()) {
   files: [(Str, [u8])] = [("frame.csv", frame_csv)]
   scenarios.run(main, autostart: false, settings: settings, files: files, scene)
+}
+
+fn only_page(village: Str, holdings: [Holding]) -> Text {
+  json.encode(Page { village, total: holdings.size, holdings: copy holdings })
 }
 
 test "sample prints the draw, and takes all of a small region" {
@@ -204,6 +211,26 @@ test "a village whose list is cut short is named, and doesn't count" {
     expect run.exit_code == 1 and run.stderr == "farms: see the warnings\n"
     expect rows_for("North", run.stdout)[0] == "North 4 2 1 9 4 5 18"
     expect run.stdout.contains("N4 in North doesn't count (subsidy register: it sent fewer")
+  })
+}
+
+test "the farms beside an unreadable holding were seen, so an estimate has to cover them" {
+  Peers.pages[("land", "N2")] = only_page("N2", farms("L", 0, 10))
+  Peers.pages[("subsidy", "N2")] = only_page("N2", farms("S", 0, 10))
+  Peers.pages[("land", "N4")] =
+    only_page("N4", farms("L", 0, 100)).replace(`"L40",`, `"L40","hectares":-1,`)
+  Peers.pages[("subsidy", "N4")] = only_page("N4", [])
+  with_tool(() => {
+    write_file("two.csv", "region,village\nNorth,N2\nNorth,N4\n")
+    run = run_command("estimate two.csv --seed 1")
+    expect rows_for("North", run.stdout) == ["North 2 2 1 10 0 0 10", "North no estimate"]
+    expect run.exit_code == 1
+      and rows_for("- ", run.stdout) == [
+        "- North has no estimate: it would be below the farms seen, with those in villages that "
+          + "don't count.",
+        "- Village N4 in North doesn't count (land register: holdings[40].hectares: the response "
+          + "isn't the expected JSON: can't be negative).",
+      ]
   })
 }
 

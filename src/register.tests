@@ -81,3 +81,68 @@ test "one unreadable holding makes the list incomplete" {
   var http = web.FakeHttp { replies: [web.reply(200, body)] }
   expect fetch_from(edit http) is :incomplete(_, received) and received.is_empty()
 }
+
+// A holding as a register might send it, with # for its id, and where a reader has to stop in it.
+table Entry    | written: Str                       | fault: Str? {
+  bare         | `{"id":"#"}`                       | none
+  full         | `{"id":"#","hectares":2,"more":0}` | none
+  negative     | `{"id":"#","hectares":-1}`         | ".hectares"
+  too_large    | `{"id":"#","hectares":1e999}`      | ".hectares"
+  mistyped     | `{"id":"#","parcels":["1",2]}`     | ".parcels[1]"
+  no_id        | `{"holder":"#"}`                   | ".id"
+  two_ids      | `{"id":"#","id":"#"}`              | ".id"
+  not_a_record | `"#"`                              | ""
+  null_entry   | `null`                             | ""
+}
+
+type Entries = List<Entry> where 1 <= it.size <= 4
+type Pages = List<Entries> where 1 <= it.size <= 3
+
+fn page_body(pages: [Entries], number: Int) -> Text {
+  entries = pages[number]
+  holdings = List.filled_by(entries.size, at => entries[at].written.replace("#", "{number}.{at}"))
+  next = if number + 1 < pages.size { `"more"` } else { "null" }
+  `{"village":"A&B 1","holdings":[`
+    + holdings.join(",")
+    + "],\"total\":{pages.sum(page => page.size)},\"next\":{next}\}"
+}
+
+test "reading ends at the first page with an unreadable holding, and all readable ones are seen" (
+  pages: Pages,
+) {
+  var readable = List<Text>(), faults = List<Text>(), pages_read = 0
+  for number, entries in pages {
+    if not faults.is_empty() { break }
+    pages_read += 1
+    for at, entry in entries {
+      match entry.fault {
+        some(place) => faults.push("holdings[{at}]{place}: ")
+        none => readable.push("{number}.{at}")
+      }
+    }
+  }
+
+  var http = web.FakeHttp {
+    replies: List.filled_by(pages.size, number => web.reply(200, page_body(pages, number))),
+  }
+
+  fetched = fetch_from(edit http)
+  expect ids(fetched.holdings()) == readable and http.sent.size == pages_read
+  match faults.first() {
+    some(fault) => expect fetched is :incomplete(reason, _) and reason.starts_with(fault)
+    none => expect fetched is :complete(_)
+  }
+}
+
+test "a page that's unreadable in any other way, or another village's, shows no farms" {
+  holdings = each(`[{"id":"b"}]`, `[{"id":"b"},{"id":""}]`)
+  page = each(
+    `{"village":"Z","total":2,"holdings":#}`,
+    `{"village":"A&B 1","holdings":#}`,
+    `{"village":"A&B 1","holdings":#,"total":-1}`,
+    `{"village":"A&B 1","total":2,"holdings":#,"next":3}`,
+    `{"village":"A&B 1","total":2,"holdings":{"all":#}}`,
+    `{"village":"A&B 1","total":2,"holdings":#`,
+  )
+  expect seen_with(page.replace("#", holdings)) == "a"
+}

@@ -14,9 +14,6 @@
 - **Is "on a list" an estimate that has to cover the farms seen?** Here only "all farms" is. With a
   village left out, a report can say 36 on a list and 40 in all, though 38 were seen. Withholding
   that too would cost a fully drawn region its estimate about half the times that a village fails.
-- **Were the farms on an unreadable page seen?** Here they weren't, even if only one holding on it is
-  bad. So an estimate of 20 can stand beside a warning about a page that had 99 good holdings. The
-  alternative is to read a page one holding at a time.
 - **Should one address for both registers be refused?** It's allowed, since the tokens could choose
   the register. If it's a slip, the report says that no farm is missing, and gives no warning.
 - **Should a list of several pages need a `revision`?** It doesn't, so if one holding is removed and
@@ -28,9 +25,11 @@
 
 ## Rules that must always hold
 1. The same villages and the same seed always give the same sample.
-2. A village counts only when both its lists were read completely.
+2. A village counts only when both its lists were read completely. A list with an unreadable holding
+   never counts as complete.
 3. Each holding is linked at most once.
-4. No estimate falls below the number of distinct farms actually seen.
+4. No region's "All farms" is below its distinct farms seen, including those beside an unreadable
+   holding.
 5. Too little overlap produces a warning in place of an estimate.
 6. No estimate is shown without the assumption that the lists are independent.
 
@@ -39,11 +38,14 @@
   other columns are ignored, and regions are told apart by their exact spelling.
 - A village that can't be read isn't replaced by another, so the sample depends on the seed alone.
 - A call has 30 s, and is tried up to four times. A page may have 16 MiB. Redirects aren't followed.
-- A 404 or one unreadable holding makes a list incomplete. A village with no farms has to be sent
-  with a total of 0, and it counts.
+- A 404 makes a list incomplete. A village with no farms has to be sent with a total of 0, and it
+  counts.
+- An unreadable holding ends the reading at its page, and the village's warning names the first one.
+  It isn't a farm seen, but the readable holdings before and after it on that page are.
 - The farms seen in a village that doesn't count are those of both lists, as far as they were read,
-  linked in the usual way. That includes a page that made a list incomplete, unless it was unreadable
-  or another village's. Such a village's doubtful links aren't listed.
+  linked in the usual way. That includes a page that made a list incomplete, unless it was another
+  village's, or was unreadable as a whole. A page that isn't JSON in UTF-8 is, even if the fault is
+  inside one holding, as with a bare NaN. Such a village's doubtful links aren't listed.
 - Holdings are only linked within a village. Two entries of one register are always two farms.
 - Names and parcels are compared without case, accents or punctuation, and parcels without leading
   zeros. Two numbers stay apart, so 12a is 12/a, but 1/23 isn't 12/3, and 12² isn't 122.

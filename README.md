@@ -37,8 +37,8 @@ Both answer `GET URL/holdings?village=CODE`, with `&cursor=NEXT` added for each 
 
 `next` is null or missing on the last page, which is the only one that may be empty. `revision`,
 `holder`, `hectares` and `parcels` are optional. A list is complete if all its pages name the village
-and agree on `total` and `revision`, no id repeats, and the holdings add up to `total`. Without
-`revision`, a change between two pages can go unnoticed if it keeps the total.
+and agree on `total` and `revision`, every holding can be read, no id repeats, and the holdings add
+up to `total`. Without `revision`, a change between two pages can go unnoticed if it keeps the total.
 
 ## The method
 - **Sample.** In each region, the villages with the lowest SHA-256 of `SEED:CODE` are drawn.
@@ -62,15 +62,16 @@ Proved, for every input on which the code returns:
   It has the size that was asked for, or the region's if that's less, holds only the region's own
   villages, and has none twice. Every village that's drawn is surveyed.
 - **Complete lists.** A page is accepted if it meets the API's rules above, and only then. A complete
-  list has just the ids that were sent, and all its pages agree on the village, the total and the
-  revision. A village counts when both its lists are complete, and only then.
+  list has just the ids that were sent, none of its holdings was unreadable, and all its pages agree
+  on the village, the total and the revision. A village counts when both its lists are complete, and
+  only then.
 - **Links.** Each holding is linked at most once. Two holdings that score 40 or more are paired,
   unless one of them is in a pair that scores at least as much. A pair is a link from 55, and a doubt
   below 80. Parcels that agree in full are enough for a link, and parcels that don't agree at all
   rule one out. A link with no parcels to compare is always weak.
 - **Farms seen.** No region's estimate is below the distinct farms in its counted villages. A village
   that doesn't count is put down for the distinct farms on both its lists, as far as they were read,
-  even on a page that made a list incomplete.
+  even on a page that made a list incomplete, or beside an unreadable holding.
 - **Estimates.** A region's total is Chapman's, scaled up, to within a farm. With too little overlap a
   region has no estimate. With enough, and no village left out, it has one.
 - **Doubts.** None is ranked after one with a smaller effect, and none that has an effect is left out
@@ -83,8 +84,9 @@ Checked on every run: an estimate also covers the farms put down for villages th
 else it's replaced by a warning.
 
 Where the proofs stop:
-- They begin at the pages that the HTTP client has decoded. Farms on a page that couldn't be read
-  aren't seen, and a register that gives a false total is believed.
+- They begin at the pages that the HTTP client has decoded, and take as given which of a page's
+  holdings can be read. Farms on a page that couldn't be decoded aren't seen, and a register that
+  gives a false total is believed.
 - "Distinct farms" takes the links to be right, and the claims about scores take as given how well
   two names, sizes or sets of parcels agree. A parcel that a list gives to several holdings is no
   evidence either way, so two holdings that have only such parcels are compared as if they had none.

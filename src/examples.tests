@@ -1,4 +1,5 @@
 // Made-up villages for the other tests.
+import json { RawJson }
 import ./holding { Holding }
 import ./listing { Page, Reading }
 import ./register { Fetched }
@@ -13,9 +14,13 @@ pub fn farms(id_prefix: Str, from: Int, to: Int) -> List<Holding> {
   })
 }
 
+pub fn entries(holdings: [Holding]) -> List<RawJson> {
+  holdings.map(holding => json.encode_raw(holding))
+}
+
 pub fn complete(holdings: [Holding]) -> Fetched {
   var reading = Reading("V")
-  page = Page { village: "V", total: holdings.size, holdings: copy holdings }
+  page = Page { village: "V", total: holdings.size, entries: entries(holdings) }
   :complete(list) = reading.add(page) else panic("there's no next page")
   :complete(list)
 }

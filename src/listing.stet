@@ -1,17 +1,47 @@
 // Puts one register's pages for a village together, and decides whether they're the whole list.
-import json { Json }
+import json { Json, RawJson }
 import ./holding { Holding }
 
-pub data Page is Json {
+pub data Page {
   village: Text,
   total: Size,             // of holdings on all of the village's pages
   revision: Text? = none,  // changes whenever the list does
-  holdings: List<Holding>,
-  next: Text? = none,  // the cursor of the next page
+  entries: List<RawJson>,  // Each is read by itself, so that a bad one can't hide the others.
+  next: Text? = none,      // the cursor of the next page
+}
+
+pub Page is Json { entries as "holdings" }
+
+// The entries that can be read.
+pub fn Page.holdings(self) -> List<Holding> {
+  claim (result.size == @entries.size) == @is_readable()
+
+  @entries.filter_map(entry => holding_in(entry))
+}
+
+fn holding_in(entry: RawJson) -> Holding? {
+  entry.decode<Holding>() catch _ { none }
+}
+
+pub spec fn Page.is_readable(self) -> Bool { @entries.all(entry => holding_in(entry) is not none) }
+
+pub data UnreadableHolding { position: Size, cause: json.Error }
+
+pub fn UnreadableHolding.message(self) -> Text {
+  field = if @cause.path.is_empty() { "" } else { ".{@cause.path}" }
+  "holdings[{@position}]{field}: the response isn't the expected JSON: {@cause.reason}"
+}
+
+fn Page.check_entries(self) {
+  claim succeeds == @is_readable()
+
+  for position, entry in @entries {
+    _ = entry.decode<Holding>() catch cause { fail UnreadableHolding { position, cause } }
+  }
 }
 
 pub spec fn Page.lists(self, village: Str, id: Str) -> Bool {
-  @village == village and has_id(@holdings, id)
+  @village == village and has_id(@holdings(), id)
 }
 
 // Only `Reading.add` makes one, so code that's given one can't be counting part of a list.
@@ -47,14 +77,15 @@ pub table Flaw     | message: Str {
 // What README.md asks of a page, after those that were read. A missing revision only agrees with
 // another missing one.
 spec fn fits(so_far: Reading, page: Page) -> Bool {
-  count = so_far.holdings.size + page.holdings.size
+  count = so_far.holdings.size + page.entries.size
   page.village == so_far.village
+    and page.is_readable()
     and (if so_far.edition is some(first) {
       page.total == first.total and page.revision == first.revision
     } else {
       true
     })
-    and are_new(page.holdings, so_far.ids)
+    and are_new(page.holdings(), so_far.ids)
     and (if page.next is none {
       count == page.total
     } else {
@@ -75,7 +106,7 @@ pub fn Reading.new(village: Str) -> Reading { Reading { village } }
 pub fn Reading.add(edit self, page: Page) -> Progress {
   // Every page that fits is accepted, and no other.
   claim succeeds == fits(old self, page)
-  claim if succeeds { @holdings == old @holdings + page.holdings }
+  claim if succeeds { @holdings == old @holdings + page.holdings() }
 
   // The first page's total and revision are kept, for all later pages to be compared with.
   claim if succeeds {
@@ -98,9 +129,9 @@ pub fn Reading.add(edit self, page: Page) -> Progress {
     @ids.has(id) == ((old @ids).has(id) or page.lists(@village, id))
   }
 
+  are_all_new = page.village == @village and @keep_new(page.holdings())
+  page.check_entries()
   if page.village != @village { fail Flaw.wrong_village }
-
-  are_all_new = @keep_new(page.holdings)
 
   edition = Edition { total: page.total, revision: page.revision }
   if @edition is some(earlier) and earlier != edition { fail Flaw.changed }
@@ -109,7 +140,7 @@ pub fn Reading.add(edit self, page: Page) -> Progress {
   if not are_all_new { fail Flaw.repeated_holding }
   if @holdings.size > page.total { fail Flaw.too_many }
   if page.next is some(cursor) {
-    if page.holdings.is_empty() { fail Flaw.empty_page }
+    if page.entries.is_empty() { fail Flaw.empty_page }
     return :more(cursor)
   }
 

@@ -1,5 +1,7 @@
+import ./examples { entries }
+
 fn page(ids: [Str], total: Size, next: Text? = none) -> Page {
-  Page { village: "V1", total, holdings: ids.map(id => Holding { id: Text(id) }), next }
+  Page { village: "V1", total, entries: entries(ids.map(id => Holding { id: Text(id) })), next }
 }
 
 // Returns the ids in the list, or none if it goes on after these pages.
@@ -62,13 +64,16 @@ test "all pages need the same revision, and a missing one only agrees with a mis
 
 test "empty pages can't go on forever" { expect ids_read([page([], 1, "2")]) fails Flaw.empty_page }
 
-test "a page without a total, or with an impossible holding, isn't read" {
+test "a page without a total isn't read" {
+  body = each(`{"village":"V1","holdings":[]}`, `{"village":"V1","total":-1,"holdings":[]}`)
+  expect json.decode<Page>(body) fails json.Error { .. }
+}
+
+test "a page with an impossible holding is refused" {
   body = each(
-    `{"village":"V1","holdings":[]}`,
-    `{"village":"V1","total":-1,"holdings":[]}`,
     `{"village":"V1","total":1,"holdings":[{"id":""}]}`,
     `{"village":"V1","total":1,"holdings":[{"id":"a","hectares":-2}]}`,
     `{"village":"V1","total":1,"holdings":[{"id":"a","hectares":1e999}]}`,
   )
-  expect json.decode<Page>(body) fails json.Error { .. }
+  expect ids_read([json.decode<Page>(body)]) fails UnreadableHolding { position: 0, .. }
 }

@@ -4,7 +4,7 @@ import server/scenarios {
   Behavior, CommandResult, FakeResponse, PeerRequest, Peers, checkpoint, peer_address, run_command,
   set_peer, set_peer_behavior, start_command, wait, write_file,
 }
-import ./examples { farms, rows_for }
+import ./examples { entries, farms, rows_for }
 import ./holding { Holding }
 import ./listing { Page }
 
@@ -41,9 +41,9 @@ Registers is Peers {
 
     end = if not is_land and village == @cut_short { all.size - 1 } else { all.size }
     page = if request.query.has("cursor") {
-      Page { village, total: all.size, holdings: copy all[10..end] }
+      Page { village, total: all.size, entries: entries(all[10..end]) }
     } else {
-      Page { village, total: all.size, holdings: copy all[..10], next: "10" }
+      Page { village, total: all.size, entries: entries(all[..10]), next: "10" }
     }
 
     FakeResponse { body: json.encode(page) }
@@ -68,7 +68,7 @@ fn with_settings(settings: [Str], scene: fn()) {
 }
 
 fn only_page(village: Str, holdings: [Holding]) -> Text {
-  json.encode(Page { village, total: holdings.size, holdings: copy holdings })
+  json.encode(Page { village, total: holdings.size, entries: entries(holdings) })
 }
 
 test "sample prints the draw, and takes all of a small region" {

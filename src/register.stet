@@ -50,7 +50,12 @@ pub fn Register.fetch(self, village: Str) -> Fetched {
     }
   }
 
-  // An incomplete one has each holding that was sent for this village once, and no other.
+  // A list with an unreadable holding never counts as complete.
+  claim if result is :complete(_) {
+    every web.Client.get_json<Page>(_, _) returned page { page.is_readable() }
+  }
+
+  // An incomplete one has each readable holding that was sent for this village once, and no other.
   claim if result is :incomplete(_, received) {
     received.all_distinct(holding => holding.id)
       and every id: Text { listing.has_id(received, id) == was_received(village, id) }
@@ -63,6 +68,7 @@ pub fn Register.fetch(self, village: Str) -> Fetched {
   list = @read_pages(edit reading) catch failure {
     reason = match failure {
       listing.Flaw(flaw) => Text(flaw.message)
+      listing.UnreadableHolding(unreadable) => unreadable.message()
       error.Error(e) => e.operator_message()
     }
 

@@ -79,7 +79,7 @@ test "a page may have 16 MiB, and no more" {
 test "one unreadable holding makes the list incomplete" {
   body = `{"village":"A&B 1","total":1,"holdings":[{"id":"a"},{"holder":"Ana Petrova"}]}`
   var http = web.FakeHttp { replies: [web.reply(200, body)] }
-  expect fetch_from(edit http) is :incomplete(_, received) and received.is_empty()
+  expect fetch_from(edit http) is :incomplete(_, received) and ids(received) == ["a"]
 }
 
 // A holding as a register might send it, with # for its id, and where a reader has to stop in it.

@@ -118,6 +118,18 @@ test "the subsidy register's address has to be set too" {
   })
 }
 
+const same_address = CommandResult {
+  exit_code: 2,
+  stderr: "farms: LAND_URL and SUBSIDY_URL are the same address\n",
+}
+
+test "one address for both registers is refused before any call" {
+  with_settings(["LAND_URL={peer_address("land")}", "SUBSIDY_URL={peer_address("land")}"], () => {
+    since = checkpoint()
+    expect run_command(estimate_command) == same_address and since.outgoing_calls("").is_empty()
+  })
+}
+
 test "each register gets its own token, whether or not the other has one" {
   Peers.land_token = if each(true, false) { "land-placeholder" } else { none }
   Peers.subsidy_token = if each(true, false) { "subsidy-placeholder" } else { none }

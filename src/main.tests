@@ -130,6 +130,45 @@ test "one address for both registers is refused before any call" {
   })
 }
 
+// Each row is one address, in all the ways that it's written.
+const addresses: List<List<Text>> = [
+  ["https://farms.example", "https://farms.example/", "https://FARMS.example:443"],
+  ["https://farms.example:8443"],
+  ["https://other.example"],
+  ["http://farms.example", "http://farms.example:80/"],
+  ["https://farms.example/a", "https://farms.example/a/", "https://farms.example/a//"],
+  ["https://farms.example/A"],
+  ["https://farms.example/a/b"],
+  ["https://farms.example/a?r=1", "https://farms.example/a/?r=1", "https://farms.example/a?r=1/"],
+  ["https://farms.example/a?r=2"],
+]
+
+test "two addresses are refused just if they're one, however they're written" {
+  (one, other) = (each(0..addresses.size), each(0..addresses.size))
+  land = addresses[one][each(0..addresses[one].size)]
+  subsidy = addresses[other][each(0..addresses[other].size)]
+  with_settings(["LAND_URL={land}", "SUBSIDY_URL={subsidy}"], () => {
+    run = run_command(estimate_command)
+    if one == other { expect run == same_address } else { expect run.exit_code == 1 }
+  })
+}
+
+test "one address is refused whatever the tokens are, and sample doesn't mind it" {
+  url = each(peer_address("land"), "http://register.example")  // The second can't have a token.
+  tokens = ["", "one", "another", "Bearer malformed"]
+  var settings: List<Text> = ["LAND_URL={url}", "SUBSIDY_URL={url}/"]
+  for name in ["LAND_TOKEN", "SUBSIDY_TOKEN"] {
+    token = tokens[each(0..tokens.size)]
+    if not token.is_empty() { settings.push("{name}={token}") }
+  }
+
+  with_settings(settings.map(setting => setting[..]), () => {
+    since = checkpoint()
+    expect run_command(estimate_command) == same_address and since.outgoing_calls("").is_empty()
+    expect run_command("sample frame.csv --seed 1").exit_code == 0
+  })
+}
+
 test "each register gets its own token, whether or not the other has one" {
   Peers.land_token = if each(true, false) { "land-placeholder" } else { none }
   Peers.subsidy_token = if each(true, false) { "subsidy-placeholder" } else { none }

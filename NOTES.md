@@ -14,8 +14,6 @@
 - **Is "on a list" an estimate that has to cover the farms seen?** Here only "all farms" is. With a
   village left out, a report can say 36 on a list and 40 in all, though 38 were seen. Withholding
   that too would cost a fully drawn region its estimate about half the times that a village fails.
-- **Should one address for both registers be refused?** It's allowed, since the tokens could choose
-  the register. If it's a slip, the report says that no farm is missing, and gives no warning.
 - **Should a list of several pages need a `revision`?** It doesn't, so if one holding is removed and
   another added between two pages, a holding can be skipped and the village still counts.
 - **Should a village that's empty in just one register get a warning?** It gets none. A register that
@@ -36,6 +34,9 @@
 ## Other rules
 - A frame with a blank cell, a repeated village code or no villages is refused. Cells are trimmed,
   other columns are ignored, and regions are told apart by their exact spelling.
+- Two addresses are the same if they differ only by slashes at the end of the path or the query, the
+  case of the scheme or the host, or a default port that's written out. Two names for one server
+  aren't noticed.
 - A village that can't be read isn't replaced by another, so the sample depends on the seed alone.
 - A call has 30 s, and is tried up to four times. A page may have 16 MiB. Redirects aren't followed.
 - A 404 makes a list incomplete. A village with no farms has to be sent with a total of 0, and it

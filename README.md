@@ -25,6 +25,7 @@ This tries it on two made-up registers, which stop by themselves after five minu
 The frame is a CSV file of **all** villages, with the columns `region` and `village` (its code).
 `--per-region` and `--doubts` are 10 by default. If a register needs a bearer token, put it in
 `LAND_TOKEN` or `SUBSIDY_TOKEN`. A token is only sent over https, or to this machine.
+`estimate` refuses one address for both registers, whatever the tokens are.
 
 It exits with 0 for a report without warnings, 1 for one with warnings, 2 for a bad command line,
 setting or frame, and 3 if output was lost.

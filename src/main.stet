@@ -134,7 +134,7 @@ fn print_estimate(regions: [Region], draw: Draw, layout: Layout) -> u8 {
     }
   }
 
-  (land, subsidy) = (register.land(), register.subsidy()) catch e { fail Failure.bad_input("{e}") }
+  (land, subsidy) = register.land_and_subsidy() catch e { fail Failure.bad_input("{e}") }
   surveys = regions.map(region => survey_region(region, draw, land, subsidy))
   print(report.render(draw.seed, surveys, layout.doubts))
 

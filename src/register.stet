@@ -17,15 +17,39 @@ pub fn Fetched.holdings(self) -> [Holding] {
   }
 }
 
-pub fn land() -> Register {
-  url = settings.url("LAND_URL") else fail error.other("LAND_URL isn't set")
-  at(url, if settings.has("LAND_TOKEN") { web.bearer_from_env("LAND_TOKEN", url) } else { none })
+pub fn land_and_subsidy() -> (Register, Register) {
+  land = settings.url("LAND_URL") else fail error.other("LAND_URL isn't set")
+  subsidy = settings.url("SUBSIDY_URL") else fail error.other("SUBSIDY_URL isn't set")
+
+  // A list overlaps with itself in full, so no farm would seem to be missing.
+  if Address(land) == Address(subsidy) {
+    fail error.other("LAND_URL and SUBSIDY_URL are the same address")
+  }
+
+  land_auth = if settings.has("LAND_TOKEN") {
+    web.bearer_from_env("LAND_TOKEN", land)
+  } else {
+    none
+  }
+
+  has_token = settings.has("SUBSIDY_TOKEN")
+  subsidy_auth = if has_token { web.bearer_from_env("SUBSIDY_TOKEN", subsidy) } else { none }
+  (at(land, land_auth), at(subsidy, subsidy_auth))
 }
 
-pub fn subsidy() -> Register {
-  url = settings.url("SUBSIDY_URL") else fail error.other("SUBSIDY_URL isn't set")
-  has_token = settings.has("SUBSIDY_TOKEN")
-  at(url, if has_token { web.bearer_from_env("SUBSIDY_TOKEN", url) } else { none })
+// Where a URL leads, without a final slash, and however its host and port are written.
+data Address { is_https: Bool, host: Text, port: Int, path: Text, query: Text }
+
+fn Address.new(url: Url) -> Address {
+  parts = Url.raw_parts(url) else panic("settings.url has parsed it")
+  is_https = (parts.scheme else "").equals_no_case_ascii("https")
+  Address {
+    is_https,
+    host: (parts.host else "").lower_ascii(),
+    port: parts.port else if is_https { 443 } else { 80 },
+    path: parts.path.trim_end_chars("/"),
+    query: (parts.query else "").trim_end_chars("/"),
+  }
 }
 
 // Reading changes nothing, so even a 500 is safe to try again.

@@ -285,6 +285,19 @@ test "the farms beside an unreadable holding were seen, so an estimate has to co
   })
 }
 
+test "a village that's empty in one register is warned of, and still counts" {
+  Peers.pages[("land", "N4")] = only_page("N4", [])
+  with_tool(() => {
+    run = run_command(estimate_command)
+    expect rows_for("North", run.stdout)[0] == "North 4 2 2 9 4 19 32"
+    expect run.exit_code == 1 and run.stderr == "farms: see the warnings\n"
+    expect rows_for("- ", run.stdout) == [
+      "- Village N4 in North counts, but its list in the land register is empty, and the other "
+        + "has 14 holdings.",
+    ]
+  })
+}
+
 test "when a register is out of order, there are warnings and no estimates" {
   behavior = each(
     Behavior { response: :down },

@@ -127,7 +127,7 @@ fn print_estimate(regions: [Region], draw: Draw, layout: Layout) -> u8 {
   claim never uses Console.print except [io.write_stdout]
   claim if succeeds { io.write_stdout returned _ }
 
-  // The exit code is 0 if every region has an estimate and every village counts, and otherwise 1.
+  // The exit code is 0 if there's nothing to warn of in any region, and otherwise 1.
   claim if succeeds {
     any report.render(_, surveys, _) returned _ {
       result == if surveys.all(found => found.is_sound()) { 0 } else { 1 }

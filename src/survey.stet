@@ -125,7 +125,12 @@ spec fn holdings_sent(fetched: Fetched) -> [Holding] {
   }
 }
 
-// It has an estimate, and all of its villages count.
+// It has an estimate, all of its villages count, and none has 10 holdings or more on one list and
+// none on the other.
 pub spec fn Survey.is_sound(self) -> Bool {
-  @outcome() is :estimated(_) and @drawn.all(village => village.finding is :counted(_))
+  @outcome() is :estimated(_) and @drawn.all(village => {
+    village.finding is :counted(found)
+      and (found.land.size > 0 or found.subsidy.size < 10)
+      and (found.subsidy.size > 0 or found.land.size < 10)
+  })
 }

@@ -16,8 +16,6 @@
   that too would cost a fully drawn region its estimate about half the times that a village fails.
 - **Should a list of several pages need a `revision`?** It doesn't, so if one holding is removed and
   another added between two pages, a holding can be skipped and the village still counts.
-- **Should a village that's empty in just one register get a warning?** It gets none. A register that
-  answers an unknown code with a total of 0, and not a 404, makes all its farms look unshared.
 - **Is a second good partner a doubt?** If two holdings both score enough to be linked with a third,
   the loser counts as a farm of its own and isn't listed, though it may be one farm entered twice.
 

@@ -41,6 +41,10 @@ Both answer `GET URL/holdings?village=CODE`, with `&cursor=NEXT` added for each 
 and agree on `total` and `revision`, every holding can be read, no id repeats, and the holdings add
 up to `total`. Without `revision`, a change between two pages can go unnoticed if it keeps the total.
 
+A register may answer a code that it doesn't know with a total of 0, which raises "On neither". So a
+village that counts gets a warning if one list is empty and the other has 10 holdings or more. It
+still counts, and no figure changes.
+
 ## The method
 - **Sample.** In each region, the villages with the lowest SHA-256 of `SEED:CODE` are drawn.
 - **Links.** Two holdings of a village score up to 55 points for parcels, 30 for the name and 15 for
@@ -77,9 +81,10 @@ Proved, for every input on which the code returns:
   region has no estimate. With enough, and no village left out, it has one.
 - **Doubts.** None is ranked after one with a smaller effect, and none that has an effect is left out
   of the ranking.
-- **The report.** It has a warning for each region without an estimate and each village that doesn't
-  count, and it ends with the assumptions. `estimate` prints that report whole and nothing else on
-  standard output, and then exits with 0 only if there was nothing to warn of.
+- **The report.** It has a warning for each region without an estimate, each village that doesn't
+  count, and each that counts with one list empty and 10 holdings or more on the other. It ends with
+  the assumptions. `estimate` prints that report whole and nothing else on standard output, and then
+  exits with 0 only if there was nothing to warn of.
 
 Checked on every run: an estimate also covers the farms put down for villages that don't count, or
 else it's replaced by a warning.

@@ -8,6 +8,10 @@ import ./holding { Holding }
 import ./precision
 import ./survey { Survey }
 
+// A register may answer a code that it doesn't know with an empty list. Beside a list this long,
+// that's likelier than chance.
+const long_list = 10
+
 const assumptions = """
   ASSUMPTIONS
   The estimates assume that the two lists are independent: being on one makes a farm no more and
@@ -143,6 +147,22 @@ pub fn warnings(surveys: [Survey]) -> List<Text> {
     }
   }
 
+  // So has each village that counts with one list empty, and 10 holdings or more on the other.
+  claim every region in surveys {
+    every village in region.drawn {
+      if village.finding is :counted(found) {
+        (land, subsidy) = (found.land.size, found.subsidy.size)
+        if land == 0 and subsidy >= 10 {
+          result.has(empty_list_warning(region, village.code, "land", subsidy))
+        } else if subsidy == 0 and land >= 10 {
+          result.has(empty_list_warning(region, village.code, "subsidy", land))
+        } else {
+          true
+        }
+      }
+    }
+  }
+
   // There are no others.
   claim result.is_empty() == every region in surveys { region.is_sound() }
 
@@ -151,8 +171,15 @@ pub fn warnings(surveys: [Survey]) -> List<Text> {
     if region.outcome() is :withheld(warning) { lines.push(region_warning(region, warning)) }
 
     for village in region.drawn {
-      :left_out(reasons, _) = village.finding else continue
-      lines.push(village_warning(region, village.code, reasons))
+      match village.finding {
+        :left_out(reasons, _) => lines.push(village_warning(region, village.code, reasons))
+        :counted(found) => {
+          (land, subsidy) = (found.land.size, found.subsidy.size)
+          if min(land, subsidy) > 0 or max(land, subsidy) < long_list { continue }
+          empty = if land == 0 { "land" } else { "subsidy" }
+          lines.push(empty_list_warning(region, village.code, empty, max(land, subsidy)))
+        }
+      }
     }
   }
 
@@ -165,6 +192,11 @@ fn region_warning(region: Survey, warning: Warning) -> Text {
 
 fn village_warning(region: Survey, code: Str, reasons: [Text]) -> Text {
   "Village {code} in {region.region} doesn't count ({reasons.join("; ")})."
+}
+
+fn empty_list_warning(region: Survey, code: Str, register: Str, other_size: Size) -> Text {
+  "Village {code} in {region.region} counts, but its list in the {register} register is empty, "
+    + "and the other has {other_size.with_commas()} holdings."
 }
 
 fn explain(warning: Warning, basis: Basis) -> Text {

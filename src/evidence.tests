@@ -28,6 +28,17 @@ test "with no parcels, a link takes both the name and the size" {
   expect score(ana(), farm("Boris Petrova", 4.0, [])) is none
 }
 
+fn score_by_name(a: Str, b: Str) -> Int {
+  Evidence { parcels: none, name: names.likeness(Name(a), Name(b)), size: 100 }.score()
+}
+
+test "a shared initial or surname isn't counted again, for a word that begins the same way" {
+  expect score_by_name("A. Marić", "A. Mlakar") == 35
+  expect score_by_name("M. Marić", "M. Mlakar") == 35
+  expect score_by_name("J. Jurić", "P. Jurić") == 35
+  expect score_by_name("J. Jurić", "Josip Jurić") == 59
+}
+
 test "a score of 40 is a near miss, and 39 is nothing" {
   expect score(ana(), farm("Ana Petrova", 3.36, ["9"])) == 40
   expect score(ana(), farm("Ana Petrova", 3.32, ["9"])) is none

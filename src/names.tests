@@ -80,3 +80,29 @@ test "a name is the same in any order, whichever of its words are closed up" (wo
     .map(word => word.written(not word.is_cut_in_first))
   expect alike(first.join(" "), second.join(", ")) == if words.is_empty() { 0 } else { 100 }
 }
+
+// No two of the longer words are alike, but several words begin with the same letter.
+table Usual | text: Str {
+  j         | "J."
+  l         | "L."
+  josip     | "Josip"
+  juric     | "Jurić"
+  li        | "Li"
+  mlakar    | "Mlakar"
+}
+
+type UsualName = List<Usual> where 1 <= it.size <= 3
+
+// Writes a name, with each of the replaced words as one that's like no other.
+fn spelled(name: [Usual], replaced: [Usual] = []) -> Text {
+  stand_ins = ["xxx", "yyy", "zzz"]
+  name.map(word => replaced.find(word).map(at => stand_ins[at]) else word.text).join(" ")
+}
+
+test "a word that's in both names counts once, as one that's like no other would" (
+  a: UsualName,
+  b: UsualName,
+) {
+  common = a.filter(word => b.has(word))
+  expect alike(spelled(a), spelled(b)) == alike(spelled(a, common), spelled(b, common))
+}

@@ -49,7 +49,8 @@
 - Names and parcels are compared without case, accents or punctuation, and parcels without leading
   zeros. Two numbers stay apart, so 12a is 12/a, but 1/23 isn't 12/3, and 12² isn't 122.
 - Names may differ in word order and in which words are closed up, and by initials and typos at some
-  cost.
+  cost. A word that's in both names isn't matched between one letter and several, even as a typo, so
+  "I. Li" and "P. Li" have only Li in common.
 - A parcel that one list gives to several holdings is ignored in that list, and in any holding of the
   other list while it's compared with one of those. A size of 0 is unknown.
 - Unknown parcels score 20, an unknown size 5 and an unknown name 0. Ties go to the lowest ids.

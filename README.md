@@ -51,6 +51,11 @@ still counts, and no figure changes.
   the size. The best pairs are taken first. A score of 55 makes a link, which is weak below 80, and
   40 to 54 is a near miss. Without parcels, namesakes get linked and the estimate runs low, so such
   links are always weak.
+- **Initials.** An initial matches a longer word that begins with it, unless either is in both names.
+  So "M. Marić" isn't linked to "M. Mlakar". That rule has a limit: it only sees words that are
+  spelled the same, and can't tell a first name from a surname. "M. Marić" can still be a near miss
+  for "Marko Mlakar", and "J. Jurić" for "P. Jurik". It also drops a true match: in "J. J. Novak"
+  and "J. Josip Novak", the second J isn't matched to Josip.
 - **Estimate.** A region's counted villages are pooled. The farms on neither list are
   `land only × subsidy only / (on both + 1)`, which is Chapman's estimator, and all is scaled by
   `villages / counted villages`. That takes at least 7 links, and links for a tenth of the shorter

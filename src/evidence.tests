@@ -39,6 +39,16 @@ test "a shared initial or surname isn't counted again, for a word that begins th
   expect score_by_name("J. Jurić", "Josip Jurić") == 59
 }
 
+test "an initial still matches a surname that only one name has, or that is misspelled" {
+  expect score_by_name("M. Marić", "Marko Mlakar") == 50
+  expect score_by_name("J. Jurić", "P. Jurik") == 41
+}
+
+test "a second initial that's in both names matches no middle name" {
+  expect score_by_name("J. J. Novak", "J. Josip Novak") == 54
+  expect score_by_name("A. J. Novak", "A. Josip Novak") == 60
+}
+
 test "a score of 40 is a near miss, and 39 is nothing" {
   expect score(ana(), farm("Ana Petrova", 3.36, ["9"])) == 40
   expect score(ana(), farm("Ana Petrova", 3.32, ["9"])) is none

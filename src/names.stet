@@ -32,6 +32,11 @@ pub fn likeness(a: Name, b: Name) -> Percent {
   var best_in_a = List.filled(a.words.size, 0), best_in_b = List.filled(b.words.size, 0)
   for i, one in a.words {
     for j, other in b.words {
+      // A word that both names have is accounted for. The M of "M. Marić" and "M. Mlakar" stands
+      // for neither surname.
+      has_one_initial = (one.size == 1) != (other.size == 1)
+      if has_one_initial and (b.words.has(one) or a.words.has(other)) { continue }
+
       percent = word_likeness(one, other)
       best_in_a[i] = max(best_in_a[i], percent)
       best_in_b[j] = max(best_in_b[j], percent)

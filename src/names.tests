@@ -34,6 +34,7 @@ test "a shared surname is only half of a name" {
 test "an initial only stands for a word that begins with it" {
   expect alike("Jan Kowalski", "P. Kowalski") == 50
   expect alike("Jan Kowalski", "Jo Kowalski") == 50
+  expect alike("I. Li", "P. Li") == 50
 }
 
 test "words are only alike if at least half of their letters agree" {

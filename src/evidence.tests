@@ -76,6 +76,12 @@ test "a raised number or a fraction isn't part of the number before it" {
   expect parcel_key("12½") == parcel_key("12 1/2") and parcel_key("12½") != parcel_key("121/2")
 }
 
+test "a zero-width space makes no other parcel or name" {
+  owner = farm("Ana Petrova", 4.0, ["5"])
+  expect score(owner, farm("Ana Petrova", 4.0, ["5\u{200b}"])) == 100
+  expect score(owner, farm("\u{200b}Ana Petrova", 4.0, ["5"])) == 100
+}
+
 test "an unknown size scores 5, and an unknown name 0" {
   expect score(ana(), Holding { ..ana(), hectares: none }) == 55 + 30 + 5
   expect score(ana(), Holding { ..ana(), holder: none }) == 55 + 15

@@ -27,6 +27,17 @@ test "any kind of space is trimmed, such as a spreadsheet's no-break one" {
   expect parse("region,village\nNorth,{space}\n") fails csv.RecordError { line: 2, .. }
 }
 
+test "invisible characters are trimmed, and kept inside a cell" {
+  expect parse(
+    "region,village\nNorth,N1\u{200b}\nNorth\u{200b},\u{2060}N2\n\u{200e} North,N3 \u{200b} \n"
+      + "North \u{feff},\u{200b}N4\nNorth,N5\u{ad}\n"
+  ) == [Region { name: "North", villages: ["N1", "N2", "N3", "N4", "N5"] }]
+  expect parse("region,village\nNor\u{200c}th\u{200b},N\u{200c}1\nNorth,N1\n") == [
+    Region { name: "North", villages: ["N1"] },
+    Region { name: "Nor\u{200c}th", villages: ["N\u{200c}1"] },
+  ]
+}
+
 // Two of these differ only in case, and one needs quotes.
 table Name | text: Str {
   lower    | "north"

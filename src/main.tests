@@ -104,6 +104,15 @@ test "a bad frame or command line exits with 2" {
   })
 }
 
+test "an invisible character gets no repeated or blank village past the checks" {
+  (row, word) = each(("South,N1\u{200b}", "twice"), ("North,\u{2060} \u{200b}", "blank"))
+  with_tool(() => {
+    write_file("odd.csv", "region,village\nNorth,N1\n{row}\n")
+    run = run_command("sample odd.csv --seed 2027")
+    expect run.exit_code == 2 and run.stdout == "" and run.stderr.contains(word)
+  })
+}
+
 test "a register's address has to be set" {
   scenarios.run(main, autostart: false, files: [("frame.csv", frame_csv)], () => {
     expect run_command(estimate_command)

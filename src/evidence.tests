@@ -1,3 +1,5 @@
+import ./examples { format_chars }
+
 fn farm(holder: Str, hectares: Hectares?, parcels: [Text]) -> Holding {
   Holding { id: "1", holder: Text(holder), hectares, parcels: copy parcels }
 }
@@ -80,6 +82,19 @@ test "a zero-width space makes no other parcel or name" {
   owner = farm("Ana Petrova", 4.0, ["5"])
   expect score(owner, farm("Ana Petrova", 4.0, ["5\u{200b}"])) == 100
   expect score(owner, farm("\u{200b}Ana Petrova", 4.0, ["5"])) == 100
+}
+
+test "no format character changes a name or a parcel, wherever it stands" {
+  // These have each thing that looks at a neighbor: zeros, numbers, accents and Korean letters.
+  plain = each("", "Ana M.-Ivić", "0A 0012/3", "12²³ 1½", "e\u{301}\u{1100}\u{1161}").char_list()
+  expect format_chars().size >= 170
+  for c in format_chars() {
+    for at in 0..=plain.size {
+      marked = Text.from_chars(plain[..at]) + "{c}{c}" + Text.from_chars(plain[at..])
+      expect Name(marked) == Name(Text.from_chars(plain))
+      expect parcel_key(marked) == parcel_key(Text.from_chars(plain))
+    }
+  }
 }
 
 test "an unknown size scores 5, and an unknown name 0" {

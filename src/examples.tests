@@ -1,5 +1,6 @@
 // Made-up villages for the other tests.
 import json { RawJson }
+import unicode
 import ./holding { Holding }
 import ./listing { Page, Reading }
 import ./register { Fetched }
@@ -59,6 +60,19 @@ fn pair(code: Str, subsidy_parcels: [Text], subsidy_hectares: F64) -> Village {
 pub fn weak_link(code: Str) -> Village { pair(code, [], 2.5) }
 pub fn weaker_link(code: Str) -> Village { pair(code, [], 2.0) }
 pub fn near_miss(code: Str) -> Village { pair(code, ["8", "9"], 2.5) }
+
+// All of Unicode's category Cf.
+pub fn format_chars() -> List<Char> {
+  ranges = unicode.category_ranges("Cf") else panic("Cf is a category")
+  var chars = List<Char>()
+  for at in 0..ranges.size by 2 {
+    for code in ranges[at]..=ranges[at + 1] {
+      chars.push(Char.of(u32(code)) else panic("Cf has no surrogates"))
+    }
+  }
+
+  chars
+}
 
 // The lines of a report that are about this region, with one space between their cells.
 pub fn rows_for(region: Str, printed: Str) -> List<Text> {

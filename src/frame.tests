@@ -1,4 +1,5 @@
 import csv
+import ./examples { format_chars }
 
 test "villages are grouped by region, and other columns are ignored" {
   expect parse("village,name,region\nS1,Ash,South\n N1 ,Elm,North\nS2,Oak, South\n") == [
@@ -36,6 +37,19 @@ test "invisible characters are trimmed, and kept inside a cell" {
     Region { name: "North", villages: ["N1"] },
     Region { name: "Nor\u{200c}th", villages: ["N\u{200c}1"] },
   ]
+}
+
+test "any format character is trimmed from either end of a cell, in any mix with spaces" {
+  padding = each("#", "# ", " #", "#\u{a0}#", "\u{3000}#\u{200b}\t")
+  for c in format_chars() {
+    pad = padding.replace("#", "{c}")
+    expect parse("region,village\nA{c}a,V1{pad}\n{pad}A{c}a,{pad}V{c}1\nA{c}a{pad},V2\n")
+      == [Region { name: "A{c}a", villages: ["V1", "V{c}1", "V2"] }]
+    expect parse("region,village\nA,V1\nB,{pad}V1{pad}\n") fails FrameError.repeated_village("V1")
+    for row in ["{pad},V1", "A,{pad}"] {
+      expect parse("region,village\n{row}\n") fails csv.RecordError { line: 2, .. }
+    }
+  }
 }
 
 // Two of these differ only in case, and one needs quotes.

@@ -30,8 +30,10 @@
 6. No estimate is shown without the assumption that the lists are independent.
 
 ## Other rules
-- A frame with a blank cell, a repeated village code or no villages is refused. Cells are trimmed,
-  other columns are ignored, and regions are told apart by their exact spelling.
+- A frame with a blank cell, a repeated village code or no villages is refused. Other columns are
+  ignored, and regions are told apart by their exact spelling.
+- Spaces and Unicode's format characters (category Cf, such as a zero-width space) are trimmed from
+  both ends of each region and village, and kept elsewhere.
 - Two addresses are the same if they differ only by slashes at the end of the path or the query, the
   case of the scheme or the host, or a default port that's written out. Two names for one server
   aren't noticed.
@@ -48,6 +50,8 @@
 - Holdings are only linked within a village. Two entries of one register are always two farms.
 - Names and parcels are compared without case, accents or punctuation, and parcels without leading
   zeros. Two numbers stay apart, so 12a is 12/a, but 1/23 isn't 12/3, and 12² isn't 122.
+- Format characters are ignored anywhere in a name or a parcel, and don't part two words or numbers.
+  A doubt still shows the name and parcels as they were sent.
 - Names may differ in word order and in which words are closed up, and by initials and typos at some
   cost. A word that's in both names isn't matched between one letter and several, even as a typo, so
   "I. Li" and "P. Li" have only Li in common.

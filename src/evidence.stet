@@ -54,7 +54,7 @@ fn parcel_keys(holding: Holding) -> Set<Text> {
 // between two numbers.
 fn parcel_key(written: Str) -> Text {
   // Without a space, "12²" would be made plain as 122.
-  spaced = runs(written, c => unicode.category(c) is :other_number).join(" ")
+  spaced = runs(names.visible(written), c => unicode.category(c) is :other_number).join(" ")
 
   var key = ""
   for word in names.plain_words(spaced) {

@@ -15,7 +15,12 @@ pub FrameError is Shown {
   }
 }
 
-type Cell = Text where not unicode.trim(it).is_empty(), "can't be blank"
+// Trims spaces of every kind, and Unicode's format characters, such as a zero-width space.
+fn trimmed(cell: Str) -> Str {
+  unicode.trim_where(cell, c => c.is_space() or unicode.category(c) is :format)
+}
+
+type Cell = Text where not trimmed(it).is_empty(), "can't be blank"
 data Row is csv.Csv { region: Cell, village: Cell }
 
 // Reads CSV with the columns region and village, and returns the regions in order of name.
@@ -49,7 +54,7 @@ pub fn parse(text: Str) -> List<Region> {
     }
 
     // `trim_cells` only knows spaces and tabs.
-    (region_name, village) = (unicode.trim(row.region), unicode.trim(row.village))
+    (region_name, village) = (trimmed(row.region), trimmed(row.village))
     if not codes.add(village) { fail FrameError.repeated_village(village) }
     edit region = regions.get_or_insert(region_name, Region { name: region_name, villages: [] })
     region.villages.push(village)

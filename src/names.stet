@@ -14,9 +14,14 @@ pub fn Name.new(written: Str) -> Name {
   Name { words: words.map(word => word.char_list()), unspaced: words.join("") }
 }
 
-// Splits text at spaces and punctuation, and drops its case and accents.
+// Drops Unicode's format characters, such as a zero-width space.
+pub fn visible(text: Str) -> Text {
+  Text.from_chars(text.char_list().filter(c => unicode.category(c) is not :format))
+}
+
+// Splits text at spaces and punctuation, and drops its case, accents and format characters.
 pub fn plain_words(text: Str) -> List<Text> {
-  folded = text_search.fold(unicode.nfkc(text))
+  folded = text_search.fold(unicode.nfkc(visible(text)))
   unicode
     .split_where(folded, c => c.is_space() or unicode.is_punctuation_or_symbol(c))
     .filter(word => not word.is_empty())

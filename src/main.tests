@@ -113,6 +113,31 @@ test "an invisible character gets no repeated or blank village past the checks" 
   })
 }
 
+test "both commands refuse a frame whose header is repeated" {
+  command = each("sample", "estimate")
+  text = each(
+    "region,village\nNorth,N1\nregion,village\nSouth,S1\n",
+    "region,village\nNorth,N1\nvillage, region\nS1,South\n",
+    "\u{feff}region,village\r\nNorth,N1\r\n\u{feff}region,village\r\nSouth,S1\r\n"
+      + "\u{feff}region,village\r\nWest,W1\r\n",
+  )
+  with_settings([], () => {
+    write_file("joined.csv", text)
+    expect run_command("{command} joined.csv --seed 2027") == CommandResult {
+      exit_code: 2,
+      stderr: "farms: joined.csv: its header is repeated as a row\n",
+    }
+  })
+}
+
+test "a region may be called region, and a village village" {
+  with_tool(() => {
+    write_file("odd.csv", "region,village\nregion,R1\nNorth,village\n")
+    expect run_command("sample odd.csv --seed 2027")
+      == CommandResult { stdout: "region,village\nNorth,village\nregion,R1\n" }
+  })
+}
+
 test "a register's address has to be set" {
   scenarios.run(main, autostart: false, files: [("frame.csv", frame_csv)], () => {
     expect run_command(estimate_command)

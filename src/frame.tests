@@ -73,3 +73,16 @@ test "every village is in the region that its row spells, and no other" (
     expect regions.any(region => region.name == name.text and region.villages.has("V{i}"))
   }
 }
+
+test "wherever it stands, a row is refused as a header just if its cells are the columns' names" {
+  words = ["region", "village", "Region", "villages"]
+  (one, other) = (words[each(0..words.size)], words[each(0..words.size)])
+  pad = each("", " ", "\u{feff}\u{a0}")
+  var rows: List<Text> = ["North,N1,Ash", "South,S1,Elm"]
+  rows.insert(each(0..=2), "{pad}{one},{other}{pad},name")
+  text = each("region,village,name\n", "village,region,name\n") + rows.join("\n")
+
+  outcome = "{parse(text).size} regions" catch e { "{e}" }
+  is_header = [one, other].sorted() == ["region", "village"]
+  expect outcome == if is_header { "its header is repeated as a row" } else { "3 regions" }
+}

@@ -30,8 +30,9 @@
 6. No estimate is shown without the assumption that the lists are independent.
 
 ## Other rules
-- A frame with a blank cell, a repeated village code or no villages is refused. Other columns are
-  ignored, and regions are told apart by their exact spelling.
+- A frame with a blank cell, a repeated village code or no villages is refused. So is one with a
+  repeated header: a row whose two cells, once trimmed, are exactly `region` and `village`, either
+  way round. Other columns are ignored, and regions are told apart by their exact spelling.
 - Spaces and Unicode's format characters (category Cf, such as a zero-width space) are trimmed from
   both ends of each region and village, and kept elsewhere.
 - Two addresses are the same if they differ only by slashes at the end of the path or the query, the

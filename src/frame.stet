@@ -4,12 +4,13 @@ import unicode
 
 pub data Region { name: Text, villages: List<Text> }
 
-pub type FrameError = no_villages | repeated_village(code: Text)
+pub type FrameError = no_villages | repeated_header | repeated_village(code: Text)
 
 pub FrameError is Shown {
   fn text(self) -> LogLine {
     match self {
       :no_villages => "it lists no villages"
+      :repeated_header => "its header is repeated as a row"
       :repeated_village(code) => "the village {code} is listed twice"
     }
   }
@@ -55,6 +56,10 @@ pub fn parse(text: Str) -> List<Region> {
 
     // `trim_cells` only knows spaces and tabs.
     (region_name, village) = (trimmed(row.region), trimmed(row.village))
+    if (region_name, village) is ("region", "village") | ("village", "region") {
+      fail FrameError.repeated_header
+    }
+
     if not codes.add(village) { fail FrameError.repeated_village(village) }
     edit region = regions.get_or_insert(region_name, Region { name: region_name, villages: [] })
     region.villages.push(village)

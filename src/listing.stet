@@ -32,6 +32,7 @@ pub fn UnreadableHolding.message(self) -> Text {
   "holdings[{@position}]{field}: the response isn't the expected JSON: {@cause.reason}"
 }
 
+// Fails with the first entry that can't be read.
 fn Page.check_entries(self) {
   claim succeeds == @is_readable()
 
@@ -129,8 +130,9 @@ pub fn Reading.add(edit self, page: Page) -> Progress {
     @ids.has(id) == ((old @ids).has(id) or page.lists(@village, id))
   }
 
-  are_all_new = page.village == @village and @keep_new(page.holdings())
-  page.check_entries()
+  readable = page.holdings()
+  are_all_new = page.village == @village and @keep_new(readable)
+  if readable.size < page.entries.size { page.check_entries() }
   if page.village != @village { fail Flaw.wrong_village }
 
   edition = Edition { total: page.total, revision: page.revision }

@@ -16,6 +16,7 @@ pub fn Name.new(written: Str) -> Name {
 
 // Drops Unicode's format characters, such as a zero-width space.
 pub fn visible(text: Str) -> Text {
+  if text.is_ascii() { return text }
   Text.from_chars(text.char_list().filter(c => unicode.category(c) is not :format))
 }
 

@@ -1,23 +1,7 @@
 # Notes
 
 ## Open questions about the spec
-- **What do the registers' servers speak?** The spec doesn't say, so README.md sets out a small paged
-  JSON API, the same for both. A real register may need its own reader in src/register.stet.
-- **Districts or villages?** The spec's first line samples districts, and the rest samples villages.
-  They're taken to be one thing. The list of villages is a file of the census unit's, since a village
-  could be missing from either register.
-- **How little overlap is too little?** Here it's fewer than 7 links in a region, or links for less
-  than a tenth of the shorter list.
-- **Were the farms of a half-read village "actually seen"?** The village may not count, yet an
-  estimate below what it showed would be plainly wrong. So it adds to no figure, and such an estimate
-  is replaced by a warning.
-- **Is "on a list" an estimate that has to cover the farms seen?** Here only "all farms" is. With a
-  village left out, a report can say 36 on a list and 40 in all, though 38 were seen. Withholding
-  that too would cost a fully drawn region its estimate about half the times that a village fails.
-- **Should a list of several pages need a `revision`?** It doesn't, so if one holding is removed and
-  another added between two pages, a holding can be skipped and the village still counts.
-- **Is a second good partner a doubt?** If two holdings both score enough to be linked with a third,
-  the loser counts as a farm of its own and isn't listed, though it may be one farm entered twice.
+There are none.
 
 ## Rules that must always hold
 1. The same villages and the same seed always give the same sample.
@@ -30,6 +14,18 @@
 6. No estimate is shown without the assumption that the lists are independent.
 
 ## Other rules
+- Both registers speak the paged JSON API that README.md sets out.
+- `revision` is optional, even in a list of several pages. Without it, a change between two pages can
+  skip a holding, and the village still counts.
+- The spec's districts are its villages. They come from the census unit's own frame, since a village
+  could be missing from either register.
+- Too little overlap is fewer than 7 links in a region, or links for less than a tenth of the shorter
+  list.
+- A village that doesn't count adds to no figure. Its farms seen are part of the floor for
+  "All farms", and an estimate below that floor is replaced by a warning. "On a list" has no such
+  floor.
+- If two holdings both score enough to be linked with a third, the loser counts as a farm of its own,
+  and isn't listed as a doubt.
 - A frame with a blank cell, a repeated village code or no villages is refused. So is one with a
   repeated header: a row whose two cells, once trimmed, are exactly `region` and `village`, either
   way round. Other columns are ignored, and regions are told apart by their exact spelling.
@@ -46,8 +42,9 @@
   It isn't a farm seen, but the readable holdings before and after it on that page are.
 - The farms seen in a village that doesn't count are those of both lists, as far as they were read,
   linked in the usual way. That includes a page that made a list incomplete, unless it was another
-  village's, or was unreadable as a whole. A page that isn't JSON in UTF-8 is, even if the fault is
-  inside one holding, as with a bare NaN. Such a village's doubtful links aren't listed.
+  village's, or was unreadable as a whole. Such a village's doubtful links aren't listed.
+- A page that isn't JSON in UTF-8 is unreadable as a whole, even if the fault is inside one holding,
+  as with a bare NaN.
 - Holdings are only linked within a village. Two entries of one register are always two farms.
 - Names and parcels are compared without case, accents or punctuation, and parcels without leading
   zeros. Two numbers stay apart, so 12a is 12/a, but 1/23 isn't 12/3, and 12² isn't 122.

@@ -22,7 +22,8 @@ This tries it on two made-up registers, which stop by themselves after five minu
     Plains         1,918         219      2,137             114
     Total          5,269         565      5,834             186
 
-The frame is a CSV file of **all** villages, with the columns `region` and `village` (its code).
+The frame is a CSV file of **all** villages, with the columns `region` and `village` (its code). It
+has one header line, and a second one is refused.
 `--per-region` and `--doubts` are 10 by default. If a register needs a bearer token, put it in
 `LAND_TOKEN` or `SUBSIDY_TOKEN`. A token is only sent over https, or to this machine.
 `estimate` refuses one address for both registers, whatever the tokens are.
@@ -60,6 +61,9 @@ still counts, and no figure changes.
   `land only × subsidy only / (on both + 1)`, which is Chapman's estimator, and all is scaled by
   `villages / counted villages`. That takes at least 7 links, and links for a tenth of the shorter
   list. The standard error is that of all farms, by a jackknife over villages and Seber's variance.
+- **Farms seen.** A village that doesn't count adds to no figure, not even the column "Farms seen",
+  though its farms were seen. So the farms seen are a floor for "All farms", and not for its part
+  "On a list": a report can say 36 on a list and 40 in all, where 38 were seen.
 - **Doubts.** Weak links and near misses are ranked by how far the total would move if that one pair
   were decided the other way. One that decides whether there's an estimate at all comes first.
 
@@ -79,9 +83,9 @@ Proved, for every input on which the code returns:
   unless one of them is in a pair that scores at least as much. A pair is a link from 55, and a doubt
   below 80. Parcels that agree in full are enough for a link, and parcels that don't agree at all
   rule one out. A link with no parcels to compare is always weak.
-- **Farms seen.** No region's estimate is below the distinct farms in its counted villages. A village
-  that doesn't count is put down for the distinct farms on both its lists, as far as they were read,
-  even on a page that made a list incomplete, or beside an unreadable holding.
+- **Farms seen.** No region's "All farms" is below the distinct farms in its counted villages. A
+  village that doesn't count is put down for the distinct farms on both its lists, as far as they
+  were read, even on a page that made a list incomplete, or beside an unreadable holding.
 - **Estimates.** A region's total is Chapman's, scaled up, to within a farm. With too little overlap a
   region has no estimate. With enough, and no village left out, it has one.
 - **Doubts.** None is ranked after one with a smaller effect, and none that has an effect is left out
@@ -91,7 +95,7 @@ Proved, for every input on which the code returns:
   the assumptions. `estimate` prints that report whole and nothing else on standard output, and then
   exits with 0 only if there was nothing to warn of.
 
-Checked on every run: an estimate also covers the farms put down for villages that don't count, or
+Checked on every run: "All farms" also covers the farms put down for villages that don't count, or
 else it's replaced by a warning.
 
 Where the proofs stop:
@@ -104,9 +108,10 @@ Where the proofs stop:
 - They end at the figures, and don't cover how those are laid out or what a warning's words say.
 
 Only tested: that the draw follows its recipe and is fair; that the frame's rows and the command
-line's options are read rightly; the calls, with their addresses, tokens, retries and limits, against
-failing and flaky servers; comparing names, sizes and parcels, the exact points, and ties; how a total
-is split between "on a list" and "on neither"; the standard error, against simulated regions of known
-size; the size of a doubt's effect; that the report prints and adds up the right figures, and lists as
-many doubts as were asked for; and exit codes 2 and 3. The scores' weights have only met made-up
-registers.
+line's options are read rightly, and a repeated header is refused; that one address for both registers
+is refused; the calls, with their addresses, tokens, retries and limits, against failing and flaky
+servers; which holdings are unreadable; comparing names, sizes and parcels, the exact points, and
+ties; how a total is split between "on a list" and "on neither"; the standard error, against simulated
+regions of known size; the size of a doubt's effect; that the report prints and adds up the right
+figures, and lists as many doubts as were asked for; and exit codes 2 and 3. The scores' weights have
+only met made-up registers.

@@ -135,6 +135,9 @@ pub fn Reading.add(edit self, page: Page) -> Progress {
   if readable.size < page.entries.size { page.check_entries() }
   if page.village != @village { fail Flaw.wrong_village }
 
+  // From here on, every entry is a holding.
+  prove page.is_readable() and readable.size == page.entries.size
+
   edition = Edition { total: page.total, revision: page.revision }
   if @edition is some(earlier) and earlier != edition { fail Flaw.changed }
   @edition = edition

@@ -1,17 +1,22 @@
 # Notes
 
 ## Open questions about the spec
-There are none.
+- Should the sheet protect ids from a spreadsheet too? The ticket asks that only of names and parcels,
+  and says that ids are exact. So ids and village codes are written and read with no mark. A
+  spreadsheet can then run an id such as `=1+1`, or save `007` as `7`, unless those columns are
+  imported as text. A decision with a changed id is warned of, unless that's another holding's id.
 
 ## Rules that must always hold
 1. The same villages and the same seed always give the same sample.
 2. A village counts only when both its lists were read completely. A list with an unreadable holding
    never counts as complete.
-3. Each holding is linked at most once.
+3. Each holding is linked at most once, whatever is decided.
 4. No region's "All farms" is below its distinct farms seen, including those beside an unreadable
    holding.
 5. Too little overlap produces a warning in place of an estimate.
 6. No estimate is shown without the assumption that the lists are independent.
+7. Every decision is followed, warned of or refused.
+8. An untouched sheet, fed back, gives the figures of the survey that made it.
 
 ## Other rules
 - Both registers speak the paged JSON API that README.md sets out.
@@ -25,7 +30,7 @@ There are none.
   "All farms", and an estimate below that floor is replaced by a warning. "On a list" has no such
   floor.
 - If two holdings both score enough to be linked with a third, the loser counts as a farm of its own,
-  and isn't listed as a doubt.
+  and isn't listed as a doubt. It isn't on the sheet with that third holding either.
 - A frame with a blank cell, a repeated village code or no villages is refused. So is one with a
   repeated header: a row whose two cells, once trimmed, are exactly `region` and `village`, either
   way round. Other columns are ignored, and regions are told apart by their exact spelling.
@@ -41,8 +46,9 @@ There are none.
 - An unreadable holding ends the reading at its page, and the village's warning names the first one.
   It isn't a farm seen, but the readable holdings before and after it on that page are.
 - The farms seen in a village that doesn't count are those of both lists, as far as they were read,
-  linked in the usual way. That includes a page that made a list incomplete, unless it was another
-  village's, or was unreadable as a whole. Such a village's doubtful links aren't listed.
+  linked in the usual way, decisions included. That includes a page that made a list incomplete,
+  unless it was another village's, or was unreadable as a whole. Such a village's doubtful links
+  aren't listed.
 - A page that isn't JSON in UTF-8 is unreadable as a whole, even if the fault is inside one holding,
   as with a bare NaN.
 - Holdings are only linked within a village. Two entries of one register are always two farms.
@@ -59,3 +65,16 @@ There are none.
 - If a region has no estimate, there's no total, only a sum that's labeled as of the other regions.
 - The standard error is "unknown" if one village stands for several, and then so is the total's.
 - A doubt that would change no total is counted, but isn't listed.
+- A decision that's applied in a village that doesn't count is in its region's numbers under
+  DECISIONS. So is one that agrees with the score. A region with none has a row of zeros.
+- A decision that wasn't applied reserves neither holding, but still counts when the file is checked
+  for contradictions.
+- In the decisions, a row with a blank decision is skipped whatever its village and ids are. An id of
+  spaces isn't empty. Column names are trimmed, and only those that are ignored may be repeated. A
+  row with more or fewer cells than the header is refused.
+- On the sheet, two holdings that are left over have one `common parcel` row, however many parcels
+  they share. A holding can be in several rows, and a near miss doesn't keep it out of others.
+- A `decided` row shows each holding that was read, and their score if both were, even below 40.
+- The sheet shows names, sizes and parcels as they were sent, and a size of 0 as blank. A name, a
+  region or a list of parcels that could run as a formula gets a `'` in front, or after a separator
+  inside it.

@@ -17,7 +17,7 @@ pub FrameError is Shown {
 }
 
 // Trims spaces of every kind, and Unicode's format characters, such as a zero-width space.
-fn trimmed(cell: Str) -> Str {
+pub fn trimmed(cell: Str) -> Str {
   unicode.trim_where(cell, c => c.is_space() or unicode.category(c) is :format)
 }
 

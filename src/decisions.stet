@@ -1,0 +1,161 @@
+// Clerks' answers to whether two holdings are one farm.
+import csv
+import ./frame { Region, trimmed }
+
+pub type Verdict = same | different
+
+// A holding of each register. An id only has meaning within its village and register.
+pub data Ids { land: Text, subsidy: Text }
+
+// One row of the file.
+data Decision { village: Text, ids: Ids, verdict: Verdict }
+
+pub type Refusal =
+  | missing_column(name: Text)
+  | repeated_column(name: Text)
+  | empty_id(line: Size, column: Text)
+  | unknown_word(line: Size, word: Text)
+  | unknown_village(code: Text)
+  | both_ways(village: Text, ids: Ids)
+  | two_partners(village: Text, register: Text, id: Text)
+
+pub Refusal is Shown {
+  fn text(self) -> LogLine {
+    match self {
+      :missing_column(name) => "it has no column {name}"
+      :repeated_column(name) => "it has the column {name} twice"
+      :empty_id(line, column) => "line {line}: {column} is empty"
+      :unknown_word(line, word) => "line {line}: {word} is neither same nor different"
+      :unknown_village(code) => "the village {code} isn't in the frame"
+      :both_ways(village, ids) =>
+        "in village {village}, {ids.land} and {ids.subsidy} are both same and different"
+      :two_partners(village, register, id) =>
+        "in village {village}, the {register} holding {id} is the same as two others"
+    }
+  }
+}
+
+// One village's decisions, which can all be followed at once.
+pub type Decisions {
+  pub readonly verdicts: Map<Ids, Verdict> = Map(),
+  linked_land: Set<Text> = Set(),
+  linked_subsidy: Set<Text> = Set(),
+}
+  // No holding is the same as two others.
+  claim every one, first in @verdicts {
+    every other, second in @verdicts {
+      if first is :same and second is :same { not are_rivals(one, other) }
+    }
+  }
+
+  claim every id: Text {
+    @linked_land.has(id) == any ids, verdict in @verdicts { verdict is :same and ids.land == id }
+  }
+
+  claim every id: Text {
+    @linked_subsidy.has(id)
+      == any ids, verdict in @verdicts { verdict is :same and ids.subsidy == id }
+  }
+
+// Two pairs that have just one holding in common.
+spec fn are_rivals(one: Ids, other: Ids) -> Bool {
+  (one.land == other.land) != (one.subsidy == other.subsidy)
+}
+
+pub fn Decisions.new() -> Decisions { Decisions {} }
+
+fn Decisions.add(edit self, decision: Decision) {
+  // A decision is refused just if it contradicts an earlier one.
+  claim fails == any earlier, verdict in (old @verdicts) {
+    if earlier == decision.ids {
+      verdict != decision.verdict
+    } else {
+      verdict is :same and decision.verdict is :same and are_rivals(earlier, decision.ids)
+    }
+  }
+
+  (village, ids) = (decision.village[..], decision.ids)
+  if @verdicts.get(ids) is some(earlier) {
+    if earlier != decision.verdict { fail Refusal.both_ways(village, ids) }
+    return
+  }
+
+  if decision.verdict is :same {
+    if @linked_land.has(ids.land) { fail Refusal.two_partners(village, "land", ids.land) }
+    if @linked_subsidy.has(ids.subsidy) {
+      fail Refusal.two_partners(village, "subsidy", ids.subsidy)
+    }
+
+    @linked_land.add(ids.land)
+    @linked_subsidy.add(ids.subsidy)
+  }
+
+  @verdicts[ids] = decision.verdict
+}
+
+// Each village's decisions, by its code.
+pub type ByVillage = Map<Text, Decisions>
+
+// Reads CSV with the columns village, land_id, subsidy_id and decision.
+pub fn parse(text: Str, regions: [Region]) -> ByVillage { by_village(rows(text), regions) }
+
+fn by_village(decided: [Decision], regions: [Region]) -> ByVillage {
+  // The result has every decision, and no other.
+  claim if succeeds {
+    every decision in decided {
+      result.get(decision.village) is some(found)
+        and found.verdicts.get(decision.ids) == decision.verdict
+    }
+  }
+
+  claim if succeeds {
+    every village, found in result {
+      every ids, verdict in found.verdicts { decided.has(Decision { village, ids, verdict }) }
+    }
+  }
+
+  // Each is for a village of the frame.
+  claim if succeeds {
+    every village, _ in result { regions.any(region => region.villages.has(village)) }
+  }
+
+  codes = Set.of(regions.flat_map(region => region.villages))
+  var villages = ByVillage()
+  for decision in decided {
+    if not codes.has(decision.village) { fail Refusal.unknown_village(decision.village) }
+    villages.get_or_insert(decision.village, Decisions()).add(decision)
+  }
+
+  villages
+}
+
+// Returns the rows whose decision isn't blank. `csv.decode` would refuse a sheet to which two
+// clerks have each added a column of notes with the same name.
+fn rows(text: Str) -> List<Decision> {
+  var reader = csv.reader(text, ',')
+  header: List<Text> = if reader.next() { reader.row.map(name => Text(trimmed(name))) } else { [] }
+  (village, land_id) = (column(header, "village"), column(header, "land_id"))
+  (subsidy_id, decision) = (column(header, "subsidy_id"), column(header, "decision"))
+
+  var decided = List<Decision>()
+  while reader.next() {
+    (cells, line) = (reader.row, reader.line)
+    if cells.size != header.size { fail csv.ParseError { line, kind: :wrong_cell_count } }
+
+    word = trimmed(cells[decision])
+    if word.is_empty() { continue }
+    verdict = Verdict.from_name(word.lower_ascii()) else fail Refusal.unknown_word(line, word)
+
+    ids = Ids { land: cells[land_id], subsidy: cells[subsidy_id] }
+    if ids.land.is_empty() { fail Refusal.empty_id(line, "land_id") }
+    if ids.subsidy.is_empty() { fail Refusal.empty_id(line, "subsidy_id") }
+    decided.push(Decision { village: trimmed(cells[village]), ids, verdict })
+  }
+
+  decided
+}
+
+fn column(header: [Text], name: Text) -> Size {
+  if header.count(other => other == name) > 1 { fail Refusal.repeated_column(name) }
+  header.find(name) else fail Refusal.missing_column(name)
+}

@@ -64,6 +64,10 @@ spec fn are_rivals(one: Ids, other: Ids) -> Bool {
 
 pub fn Decisions.new() -> Decisions { Decisions {} }
 
+pub fn Decisions.about(self, land_id: Str, subsidy_id: Str) -> Verdict? {
+  @verdicts.get(Ids { land: land_id, subsidy: subsidy_id })
+}
+
 fn Decisions.add(edit self, decision: Decision) {
   // A decision is refused just if it contradicts an earlier one.
   claim fails == any earlier, verdict in (old @verdicts) {

@@ -1,6 +1,6 @@
 // Finds the pairs that may have been decided wrongly, and what each would do to the result.
 import ./estimate { Basis, Outcome }
-import ./evidence { link_score, sure_score }
+import ./evidence { link_score }
 import ./holding { Holding }
 import ./survey { Survey }
 
@@ -38,10 +38,11 @@ fn effect_of(basis: Basis, more_links: Int) -> Effect {
 }
 
 pub fn in_region(region: Survey) -> List<Doubt> {
-  // There's one doubt for each pair that scores below 80, and it's a weak link from 55 up.
+  // There's one doubt for each undecided pair that scores below 80, and it's a weak link from 55
+  // up.
   claim result.size == region.drawn.sum(village => {
     if village.finding is :counted(found) {
-      found.pairs.count(pair => pair.evidence.score() < 80)
+      found.pairs.count(pair => not pair.is_confirmed and pair.evidence.score() < 80)
     } else {
       0
     }
@@ -59,7 +60,7 @@ pub fn in_region(region: Survey) -> List<Doubt> {
   for village in region.drawn {
     :counted(found) = village.finding else continue
     for pair in found.pairs {
-      if pair.evidence.score() >= sure_score { continue }
+      if not pair.is_doubt() { continue }
       doubts.push(Doubt {
         region: region.region,
         village: village.code,

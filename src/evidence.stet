@@ -76,13 +76,18 @@ fn without_leading_zeros(part: Str) -> Text {
   if part.bytes.all(byte => byte == '0') { "0" } else { part[part.skip(0, "0")..] }
 }
 
-// Returns none unless the pair scores at least enough for a near miss.
-pub fn compare(a: Profile, b: Profile) -> Evidence? {
-  spec full = Evidence {
+// The evidence for any pair, however low it scores.
+pub fn in_full(a: Profile, b: Profile) -> Evidence {
+  Evidence {
     parcels: parcel_agreement(a, b),
     name: names.likeness(a.name, b.name),
     size: size_agreement(a, b),
   }
+}
+
+// Returns none unless the pair scores at least enough for a near miss.
+pub fn compare(a: Profile, b: Profile) -> Evidence? {
+  spec full = in_full(a, b)
 
   // Skipping the names never loses a pair.
   claim (result is not none) == (full.score() >= 40)

@@ -1,6 +1,8 @@
 // Made-up villages for the other tests.
 import json { RawJson }
 import unicode
+import ./decisions { Decisions }
+import ./frame { Region }
 import ./holding { Holding }
 import ./listing { Page, Reading }
 import ./register { Fetched }
@@ -28,6 +30,12 @@ pub fn complete(holdings: [Holding]) -> Fetched {
 
 // A list that broke off after these holdings.
 pub fn cut_short(holdings: [Holding]) -> Fetched { :incomplete("it timed out", copy holdings) }
+
+// One village's decisions, from rows such as "L1,S1,same".
+pub fn answers(rows: [Str]) -> Decisions {
+  text = "village,land_id,subsidy_id,decision\n" + rows.map(row => "V,{row}\n").join("")
+  decisions.parse(text, [Region { name: "North", villages: ["V"] }]).get("V") else Decisions()
+}
 
 pub fn village_of(code: Str, land: [Holding], subsidy: [Holding]) -> Village {
   Village { code, finding: survey.examine(complete(land), complete(subsidy)) }

@@ -1,21 +1,45 @@
 // Decides which holdings of a village are the same farm in both registers.
-import ./evidence { Evidence, Profile, link_score }
+import ./decisions { Decisions, Ids, Verdict }
+import ./evidence { Evidence, Profile, link_score, sure_score }
 import ./holding { Holding }
 
 // Two holdings, by their positions in the land list and the subsidy list.
-pub data Pair { land: Size, subsidy: Size, evidence: Evidence }
+pub data Pair {
+  land: Size,
+  subsidy: Size,
+  evidence: Evidence,
+  is_confirmed: Bool = false,  // A clerk has said that they're the same.
+}
 
 // A pair that isn't a link is a near miss.
 pub fn Pair.is_link(self) -> Bool {
-  claim result == (@evidence.score() >= 55)
+  claim result == (@is_confirmed or @evidence.score() >= 55)
 
-  @evidence.score() >= link_score
+  @is_confirmed or @evidence.score() >= link_score
 }
+
+// A weak link or a near miss.
+pub fn Pair.is_doubt(self) -> Bool {
+  claim result == (not @is_confirmed and @evidence.score() < 80)
+
+  not @is_confirmed and @evidence.score() < sure_score
+}
+
+// A clerk's word comes ahead of any score.
+fn Pair.rank(self) -> Int {
+  if @is_confirmed { 101 } else { @evidence.score() }
+}
+
+// A decision, with the positions of those of its holdings that were read.
+pub data Decided { ids: Ids, verdict: Verdict, land: Size?, subsidy: Size? }
+
+pub fn Decided.is_applied(self) -> Bool { @land is not none and @subsidy is not none }
 
 pub type Linkage {
   pub readonly land: List<Holding>,
   pub readonly subsidy: List<Holding>,
   pub readonly pairs: List<Pair>,
+  pub readonly decided: List<Decided>,
 }
   claim every pair in @pairs { pair.land < @land.size and pair.subsidy < @subsidy.size }
 
@@ -23,50 +47,101 @@ pub type Linkage {
   claim @pairs.all_distinct(pair => pair.land) and @pairs.all_distinct(pair => pair.subsidy)
   claim @pairs.size <= @land.size and @pairs.size <= @subsidy.size
 
-pub fn link(land_list: [Holding], subsidy_list: [Holding]) -> Linkage {
+pub fn link(
+  land_list: [Holding],
+  subsidy_list: [Holding],
+  answers: Decisions = Decisions(),
+) -> Linkage {
   claim is_permutation(result.land, land_list) and is_permutation(result.subsidy, subsidy_list)
 
   claim every pair in result.pairs {
     has_own_evidence(pair, evidence.profiles(result.land), evidence.profiles(result.subsidy))
   }
 
-  // The best pairs win. Two holdings that score 40 or more are only kept apart if one of them is in
-  // a pair that scores at least as much.
+  // The best pairs win. Two undecided holdings that score 40 or more are only kept apart if one of
+  // them is in a pair that's confirmed, or scores at least as much.
   claim every i, owner in evidence.profiles(result.land) {
     every j, claimant in evidence.profiles(result.subsidy) {
-      if evidence.compare(owner, claimant) is some(offer) {
+      if evidence.compare(owner, claimant) is some(offer)
+          and answers.about(result.land[i].id, result.subsidy[j].id) is none {
         is_matched_by(Pair { land: i, subsidy: j, evidence: offer }, result.pairs)
       }
     }
+  }
+
+  // Every decision is recorded, and no other. It's applied just if both its holdings were read.
+  claim records(result.decided, answers, result.land, result.subsidy)
+
+  // Two holdings that are said to be the same are linked to each other.
+  claim every decided in result.decided {
+    if decided.is_applied() and decided.verdict is :same {
+      any pair in result.pairs {
+        pair.is_link()
+          and result.land[pair.land].id == decided.ids.land
+          and result.subsidy[pair.subsidy].id == decided.ids.subsidy
+      }
+    }
+  }
+
+  // Two that are said to be different are never paired, and a pair is confirmed just if it's said
+  // to be the same.
+  claim every pair in result.pairs {
+    follows(pair, answers.about(result.land[pair.land].id, result.subsidy[pair.subsidy].id))
   }
 
   // Ties go to the lowest ids, and not to whichever holding a server happened to send first.
   land = land_list.sorted_by(holding => holding.id[..])
   subsidy = subsidy_list.sorted_by(holding => holding.id[..])
 
-  var ranked = candidates(land, subsidy)
-  ranked.sort_by_int(pair => -pair.evidence.score())
+  (owners, claimants) = (evidence.profiles(land), evidence.profiles(subsidy))
+  decided = locate(answers, land, subsidy)
+  var ranked = candidates(owners, claimants)
+  ranked.retain(pair => answers.about(land[pair.land].id, subsidy[pair.subsidy].id) is none)
+  ranked.append(confirmed(decided, owners, claimants))
+  ranked.sort_by_int(pair => -pair.rank())
   pairs = one_to_one(ranked)
   proof pigeonhole_in_range(pairs, pair => pair.land, 0, land.size)
   proof pigeonhole_in_range(pairs, pair => pair.subsidy, 0, subsidy.size)
-  Linkage { pairs, land, subsidy }
+  Linkage { pairs, land, subsidy, decided }
 }
 
-fn candidates(land: [Holding], subsidy: [Holding]) -> List<Pair> {
-  claim every pair in result { pair.land < land.size and pair.subsidy < subsidy.size }
+fn locate(answers: Decisions, land: [Holding], subsidy: [Holding]) -> List<Decided> {
+  claim records(result, answers, land, subsidy)
+
+  (in_land, in_subsidy) = (positions(land), positions(subsidy))
+  answers.verdicts.map((ids, verdict) => {
+    Decided { ids, verdict, land: in_land.get(ids.land), subsidy: in_subsidy.get(ids.subsidy) }
+  })
+}
+
+fn positions(holdings: [Holding]) -> Map<Text, Size> {
+  var by_id = Map<Text, Size>()
+  for at, holding in holdings { by_id[holding.id] = at }
+  by_id
+}
+
+fn confirmed(decided: [Decided], owners: [Profile], claimants: [Profile]) -> List<Pair> {
+  decided.filter_map(decision => {
+    if decision.verdict is :different { return none }
+    (i, j) = (try decision.land, try decision.subsidy)
+    found = evidence.in_full(owners[i], claimants[j])
+    Pair { land: i, subsidy: j, evidence: found, is_confirmed: true }
+  })
+}
+
+fn candidates(owners: [Profile], claimants: [Profile]) -> List<Pair> {
   claim every pair in result {
-    has_own_evidence(pair, evidence.profiles(land), evidence.profiles(subsidy))
+    has_own_evidence(pair, owners, claimants) and follows(pair, none)
   }
 
-  claim every i, owner in evidence.profiles(land) {
-    every j, claimant in evidence.profiles(subsidy) {
+  claim every i, owner in owners {
+    every j, claimant in claimants {
       if evidence.compare(owner, claimant) is some(offer) {
         result.has(Pair { land: i, subsidy: j, evidence: offer })
       }
     }
   }
 
-  (owners, claimants) = (evidence.profiles(land), evidence.profiles(subsidy))
   var pairs = List<Pair>()
   for i, owner in owners {
     for j, claimant in claimants {
@@ -81,9 +156,7 @@ fn candidates(land: [Holding], subsidy: [Holding]) -> List<Pair> {
 // Goes down the ranking, and keeps each pair whose holdings are both still free.
 fn one_to_one(ranked: [Pair]) -> List<Pair> {
   proved require every later in 0..ranked.size {
-    every earlier in 0..later {
-      ranked[earlier].evidence.score() >= ranked[later].evidence.score()
-    }
+    every earlier in 0..later { ranked[earlier].rank() >= ranked[later].rank() }
   }
 
   claim every pair in result { ranked.has(pair) }
@@ -116,13 +189,42 @@ fn one_to_one(ranked: [Pair]) -> List<Pair> {
 spec fn has_own_evidence(pair: Pair, owners: [Profile], claimants: [Profile]) -> Bool {
   pair.land < owners.size
     and pair.subsidy < claimants.size
-    and evidence.compare(owners[pair.land], claimants[pair.subsidy]) == pair.evidence
+    and evidence.in_full(owners[pair.land], claimants[pair.subsidy]) == pair.evidence
+}
+
+// A pair has a clerk's word for it, or else is undecided and scores enough for a near miss.
+spec fn follows(pair: Pair, verdict: Verdict?) -> Bool {
+  if pair.is_confirmed {
+    verdict is some(:same)
+  } else {
+    verdict is none and pair.evidence.score() >= 40
+  }
+}
+
+pub spec fn records(
+  decided: [Decided],
+  answers: Decisions,
+  land: [Holding],
+  subsidy: [Holding],
+) -> Bool {
+  decided.map(one => (one.ids, one.verdict))
+      == answers.verdicts.map((ids, verdict) => (ids, verdict))
+    and every one in decided {
+      is_place_of(one.ids.land, one.land, land)
+        and is_place_of(one.ids.subsidy, one.subsidy, subsidy)
+    }
+}
+
+spec fn is_place_of(id: Str, place: Size?, holdings: [Holding]) -> Bool {
+  at = place else return holdings.all(holding => holding.id != id)
+  at < holdings.size and holdings[at].id == id
 }
 
 spec fn is_matched_by(offer: Pair, kept: [Pair]) -> Bool {
   any chosen in kept {
     (chosen.land == offer.land or chosen.subsidy == offer.subsidy)
-      and chosen.evidence.score() >= offer.evidence.score()
+      and (chosen.is_confirmed
+        or not offer.is_confirmed and chosen.evidence.score() >= offer.evidence.score())
   }
 }
 

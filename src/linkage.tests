@@ -1,3 +1,5 @@
+import ./examples { answers }
+
 fn farm(id: Str, holder: Str, parcels: [Text]) -> Holding {
   Holding { id: Text(id), holder: Text(holder), hectares: 2.0, parcels: copy parcels }
 }
@@ -100,4 +102,99 @@ test "whatever its neighbors list, a farm that's the same in both lists is linke
   }
 
   expect linked_ids(link(land, subsidy)) == ["A=A"]
+}
+
+fn scored(found: Linkage) -> List<Text> {
+  found.pairs.map(pair => {
+    mark = if pair.is_doubt() { "?" } else { "" }
+    "{found.land[pair.land].id}={found.subsidy[pair.subsidy].id} {pair.evidence.score()}{mark}"
+  })
+}
+
+test "a decision frees or takes a holding, and the rest are paired by their scores" {
+  sized = [("L1", 2.0), ("L2", 2.6), ("S1", 2.0), ("S2", 1.68)].map(((id, hectares)) => Holding {
+    ..farm(id, "Ana Petrova", []),
+    hectares,
+  })
+
+  (land, subsidy) = (sized[..2], sized[2..])
+  expect scored(link(land, subsidy)) == ["L1=S1 65?", "L2=S2 54?"]
+  expect scored(link(land, subsidy, answers(["L1,S1,different"]))) == ["L1=S2 60?", "L2=S1 58?"]
+  expect scored(link(land, subsidy, answers(["L1,S2,same"]))) == ["L1=S2 60", "L2=S1 58?"]
+}
+
+test "same links a pair at 0 ahead of one at 100, and different parts one at 100" {
+  land = [farm("L1", "Ana Petrova", ["1"])]
+  stranger = Holding { ..farm("S2", "Boris Iliev", ["2"]), hectares: 9.0 }
+  subsidy = [farm("S1", "Ana Petrova", ["1"]), stranger]
+  expect scored(link(land, subsidy)) == ["L1=S1 100"]
+  expect link(land, subsidy, answers(["L1,S1,different"])).pairs.is_empty()
+
+  found = link(land, subsidy, answers(["L1,S2,same"]))
+  expect scored(found) == ["L1=S2 0"] and found.link_count() == 1
+}
+
+test "a decision about a holding that wasn't read changes nothing" {
+  (land, subsidy) = ([farm("L1", "Ana Petrova", ["1"])], [farm("S1", "Ana Petrova", ["1"])])
+  row = "{each("L1,S9", "L9,S1", "S1,L1", "l1,S1", "L1,S1 ")},{each("same", "different")}"
+  found = link(land, subsidy, answers([row]))
+  expect scored(found) == ["L1=S1 100"]
+  expect found.decided.map(decided => decided.is_applied()) == [false]
+}
+
+// Some of these ids are past the end of their lists.
+type Id = u8 where it < 5
+data Said { land: Id, subsidy: Id, verdict: Verdict }
+
+// Leaves out each decision that would get the file refused.
+fn consistent(all: [Said]) -> List<Said> {
+  var kept = List<Said>()
+  for said in all {
+    is_taken = kept.any(earlier => {
+      (same_land, same_subsidy) = (earlier.land == said.land, earlier.subsidy == said.subsidy)
+      are_links = earlier.verdict is :same and said.verdict is :same
+      if are_links { same_land or same_subsidy } else { same_land and same_subsidy }
+    })
+
+    if not is_taken { kept.push(said) }
+  }
+
+  kept
+}
+
+// The ticket's rules, slowly: the pairs that are the same, and then the best that's left each time.
+fn model_links(land: [Holding], subsidy: [Holding], said: [Said]) -> List<Text> {
+  var links = said
+    .filter(one => one.verdict is :same and one.land < land.size and one.subsidy < subsidy.size)
+    .map(one => (Int(one.land), Int(one.subsidy)))
+  var offers = List<(Int, Int, Int)>()
+  for i, owner in evidence.profiles(land) {
+    for j, claimant in evidence.profiles(subsidy) {
+      score = evidence.compare(owner, claimant)?.score() else continue
+      if score >= 55 and not said.any(one => one.land == i and one.subsidy == j) {
+        offers.push((score, i, j))
+      }
+    }
+  }
+
+  loop {
+    offers.retain(((_, i, j)) => not links.any(taken => taken.0 == i or taken.1 == j))
+    best = offers.min_by(((score, i, j)) => (-score, "{i}", "{j}")) else break
+    links.push((best.1, best.2))
+  }
+
+  links.map(((i, j)) => "{i}={j}").sorted()
+}
+
+test "whatever is decided, the links are a slow model's" (
+  a: List<Sketch>,
+  b: List<Sketch>,
+  all: List<Said>,
+) {
+  (land, subsidy, said) = (holdings(a), holdings(b), consistent(all))
+  rows = said.map(one => "{one.land},{one.subsidy},{one.verdict.name}")
+  found = link(land, subsidy, answers(rows.map(row => row[..])))
+  expect linked_ids(found).sorted() == model_links(land, subsidy, said)
+  expect found.decided.map(decided => decided.is_applied())
+    == said.map(one => one.land < land.size and one.subsidy < subsidy.size)
 }

@@ -1,10 +1,12 @@
 // The report that the census unit reads.
 import printf
 import unicode { Align }
+import ./decisions { Ids }
 import ./doubts { Doubt, Effect }
 import ./estimate { Basis, Estimate, Warning, min_links, min_overlap_percent }
 import ./evidence { link_score, sure_score }
 import ./holding { Holding }
+import ./linkage { Decided }
 import ./precision
 import ./survey { Survey }
 
@@ -23,7 +25,12 @@ const assumptions = """
 
   """
 
-pub fn render(seed: Str, surveys: [Survey], max_doubts: Size = 10) -> Text {
+pub fn render(
+  seed: Str,
+  surveys: [Survey],
+  max_doubts: Size = 10,
+  has_decisions: Bool = false,
+) -> Text {
   claim result.ends_with(assumptions)
   claim every warning in warnings(surveys) {
     result.contains(printf.replace_control_chars(warning))
@@ -32,6 +39,7 @@ pub fn render(seed: Str, surveys: [Survey], max_doubts: Size = 10) -> Text {
   sections = [
     sample_section(seed, surveys),
     estimate_section(surveys),
+    if has_decisions { decision_section(surveys) } else { "" },
     warning_section(surveys),
     doubt_section(surveys),
     doubt_list(surveys, max_doubts),
@@ -123,6 +131,15 @@ fn number_table(rows: [List<Text>]) -> Text {
   unicode.format_table(rows, alignments)
 }
 
+fn decision_section(surveys: [Survey]) -> Text {
+  var rows: List<List<Text>> = [["Region", "Same", "Different"]]
+  for region in surveys {
+    rows.push(number_row(region.region, [region.applied(:same), region.applied(:different)]))
+  }
+
+  "DECISIONS\n" + number_table(rows)
+}
+
 fn warning_section(surveys: [Survey]) -> Text {
   claim every warning in warnings(surveys) {
     result.contains(printf.replace_control_chars(warning))
@@ -163,6 +180,11 @@ pub fn warnings(surveys: [Survey]) -> List<Text> {
     }
   }
 
+  // So has each decision that wasn't applied.
+  claim every region in surveys {
+    every warning in decision_warnings(region) { result.has(warning) }
+  }
+
   // There are no others.
   claim result.is_empty() == every region in surveys { region.is_sound() }
 
@@ -181,9 +203,58 @@ pub fn warnings(surveys: [Survey]) -> List<Text> {
         }
       }
     }
+
+    lines.append(decision_warnings(region))
   }
 
   lines
+}
+
+fn decision_warnings(region: Survey) -> List<Text> {
+  claim every village in region.drawn {
+    every one in village.finding.as_read().decided {
+      one.is_applied() or result.has(decision_warning(region, village.code, one.ids, unread(one)))
+    }
+  }
+
+  claim every village in region.undrawn {
+    every ids, _ in village.answers.verdicts {
+      result.has(decision_warning(region, village.code, ids, not_drawn))
+    }
+  }
+
+  claim result.is_empty() == region.has_applied_all()
+
+  var lines = List<Text>()
+  for village in region.drawn {
+    for one in village.finding.as_read().decided {
+      if one.is_applied() { continue }
+      lines.push(decision_warning(region, village.code, one.ids, unread(one)))
+    }
+  }
+
+  for village in region.undrawn {
+    for ids, _ in village.answers.verdicts {
+      lines.push(decision_warning(region, village.code, ids, not_drawn))
+    }
+  }
+
+  lines
+}
+
+const not_drawn = "the village wasn't drawn"
+
+fn unread(decided: Decided) -> Str {
+  match (decided.land, decided.subsidy) {
+    (none, none) => "neither holding was read"
+    (none, _) => "the land holding wasn't read"
+    else => "the subsidy holding wasn't read"
+  }
+}
+
+fn decision_warning(region: Survey, code: Str, ids: Ids, reason: Str) -> Text {
+  "The decision on {ids.land} and {ids.subsidy} of village {code} in {region.region} changes "
+    + "nothing ({reason})."
 }
 
 fn region_warning(region: Survey, warning: Warning) -> Text {

@@ -1,4 +1,6 @@
-import ./examples { half_read, near_miss, rows_for, village, weak_link }
+import ./examples {
+  answers, complete, cut_short, farms, half_read, near_miss, rows_for, village, weak_link,
+}
 
 fn north() -> Survey {
   Survey {
@@ -242,4 +244,44 @@ test "the report says what independence means, and which way it's likely to be w
         + "and no less likely to be on the other. Two lists can't test that. If registered land helps "
         + "to get a subsidy, or both lists tend to miss the same small farms, more are missing than is shown here."
     )
+}
+
+test "decisions that were applied are counted after the estimates, and the others are warned of" {
+  (land, subsidy) = (farms("L", 0, 10), farms("S", 1, 11))
+  counted = survey.examine(
+    complete(land),
+    complete(subsidy),
+    answers(["L0,S10,same", "L1,S1,same", "L2,S2,different", "L99,S3,same", "S4,L4,different"]),
+  )
+  broken =
+    survey.examine(complete(land), cut_short(subsidy[..1]), answers(["L0,S1,same", "L2,S2,same"]))
+  south = Survey {
+    region: "South",
+    all_villages: 3,
+    drawn: [
+      survey.Village { code: "C", finding: counted },
+      survey.Village { code: "D", finding: broken },
+    ],
+    undrawn: [survey.Undrawn { code: "E", answers: answers(["L1,S\u{1b},different"]) }],
+  }
+
+  expected = """
+    unknown
+
+    DECISIONS
+    Region  Same  Different
+    North      0          0
+    South      3          1
+
+    WARNINGS
+    - Village D in South doesn't count (subsidy register: it timed out).
+    - The decision on L99 and S3 of village C in South changes nothing (the land holding wasn't read).
+    - The decision on S4 and L4 of village C in South changes nothing (neither holding was read).
+    - The decision on L2 and S2 of village D in South changes nothing (the subsidy holding wasn't read).
+    - The decision on L1 and S\u{fffd} of village E in South changes nothing (the village wasn't drawn).
+
+    DOUBTFUL LINKS
+    There are none.
+    """
+  expect render("2027", [north(), south], has_decisions: true).contains(expected)
 }

@@ -1,4 +1,5 @@
 // What was found in the villages of a region's sample, and which of them count.
+import ./decisions { Decisions, Verdict }
 import ./estimate { Basis, Outcome }
 import ./holding { Holding }
 import ./linkage { Linkage }
@@ -6,12 +7,19 @@ import ./register { Fetched }
 import ./tally { Tally }
 
 pub data Village { code: Text, finding: Finding }
-pub type Finding = counted(Linkage) | left_out(reasons: List<Text>, farms_seen: Size)
+pub type Finding = counted(Linkage) | left_out(reasons: List<Text>, seen: Linkage)
 
-pub data Survey { region: Text, all_villages: Size, drawn: List<Village> }
-  where drawn.size <= all_villages
+// A village that has decisions, but isn't in the sample.
+pub data Undrawn { code: Text, answers: Decisions }
 
-pub fn examine(land: Fetched, subsidy: Fetched) -> Finding {
+pub data Survey {
+  region: Text,
+  all_villages: Size,
+  drawn: List<Village>,
+  undrawn: List<Undrawn> = [],
+} where drawn.size <= all_villages
+
+pub fn examine(land: Fetched, subsidy: Fetched, answers: Decisions = Decisions()) -> Finding {
   // A village counts when both its lists were read completely, and only then.
   claim (result is :counted(_)) == (land is :complete(_) and subsidy is :complete(_))
   claim if result is :counted(found) and land is :complete(owners) and subsidy is :complete(paid) {
@@ -19,21 +27,35 @@ pub fn examine(land: Fetched, subsidy: Fetched) -> Finding {
   }
 
   // Whether it counts or not, its farms are all that either register sent, with each link as one.
-  claim result.farms_seen()
-    == distinct_farms(linkage.link(holdings_sent(land), holdings_sent(subsidy)))
+  spec linked = linkage.link(holdings_sent(land), holdings_sent(subsidy), answers)
+  claim identical(result.as_read(), linked) and result.farms_seen() == distinct_farms(linked)
 
   // No village is put down for fewer farms than either register sent.
   claim result.farms_seen() >= max(holdings_sent(land).size, holdings_sent(subsidy).size)
 
   claim if result is :left_out(reasons, _) { not reasons.is_empty() }
 
-  found = linkage.link(land.holdings(), subsidy.holdings())
+  found = linkage.link(land.holdings(), subsidy.holdings(), answers)
   if land is :complete(_) and subsidy is :complete(_) { return :counted(found) }
 
   var reasons = List<Text>()
   if land is :incomplete(reason, _) { reasons.push("land register: {reason}") }
   if subsidy is :incomplete(reason, _) { reasons.push("subsidy register: {reason}") }
-  :left_out(reasons, tally.of_village(found).seen())
+  :left_out(reasons, found)
+}
+
+// Both lists, as far as they were read, whether or not the village counts.
+pub fn Finding.as_read(self) -> read Linkage {
+  match self {
+    :counted(found) | :left_out(_, found) => found
+  }
+}
+
+// How many decisions of this kind were applied, in villages that count and in those that don't.
+pub fn Survey.applied(self, verdict: Verdict) -> Int {
+  @drawn.sum(village => {
+    village.finding.as_read().decided.count(one => one.is_applied() and one.verdict == verdict)
+  })
 }
 
 // Returns one for each village that counts.
@@ -71,7 +93,7 @@ pub fn Survey.basis(self) -> Basis {
         counts = counts.plus(tally.of_village(found))
         counted_villages += 1
       }
-      :left_out(_, farms_seen) => farms_left_out += farms_seen
+      :left_out(_, found) => farms_left_out += tally.of_village(found).seen()
     }
   }
 
@@ -107,12 +129,7 @@ pub fn Survey.outcome(self) -> Outcome {
   estimate.of_region(@basis())
 }
 
-pub spec fn Finding.farms_seen(self) -> Int {
-  match self {
-    :counted(found) => distinct_farms(found)
-    :left_out(_, farms_seen) => farms_seen
-  }
-}
+pub spec fn Finding.farms_seen(self) -> Int { distinct_farms(@as_read()) }
 
 spec fn distinct_farms(found: Linkage) -> Int {
   found.land.size + found.subsidy.size - found.pairs.count(pair => pair.is_link())
@@ -125,12 +142,19 @@ spec fn holdings_sent(fetched: Fetched) -> [Holding] {
   }
 }
 
-// It has an estimate, all of its villages count, and none has 10 holdings or more on one list and
-// none on the other.
+// It has an estimate, all of its villages count, none has 10 holdings or more on one list and none
+// on the other, and all of its decisions were applied.
 pub spec fn Survey.is_sound(self) -> Bool {
-  @outcome() is :estimated(_) and @drawn.all(village => {
-    village.finding is :counted(found)
-      and (found.land.size > 0 or found.subsidy.size < 10)
-      and (found.subsidy.size > 0 or found.land.size < 10)
-  })
+  @outcome() is :estimated(_)
+    and @drawn.all(village => {
+      village.finding is :counted(found)
+        and (found.land.size > 0 or found.subsidy.size < 10)
+        and (found.subsidy.size > 0 or found.land.size < 10)
+    })
+    and @has_applied_all()
+}
+
+pub spec fn Survey.has_applied_all(self) -> Bool {
+  @drawn.all(village => village.finding.as_read().decided.all(one => one.is_applied()))
+    and @undrawn.all(village => village.answers.verdicts.is_empty())
 }

@@ -1,4 +1,4 @@
-import ./examples { complete, cut_short, farms, half_read, village }
+import ./examples { answers, complete, cut_short, farms, half_read, village }
 
 fn north(drawn: [Village]) -> Survey { Survey { region: "North", all_villages: 4, drawn } }
 
@@ -28,18 +28,21 @@ test "an estimate has to cover the farms on both lists of a half-read village" {
     == :withheld(:below_farms_seen)
 }
 
+fn seen_in(found: Linkage) -> Int { tally.of_village(found).seen() }
+
 test "each list that failed gives its reason" {
   land = Fetched.incomplete("no answer", farms("L", 0, 3))
   subsidy = Fetched.incomplete("404", farms("S", 0, 5))
-  expect examine(land, subsidy) is :left_out(reasons, 5)
+  expect examine(land, subsidy) is :left_out(reasons, seen)
+    and seen_in(seen) == 5
     and reasons == ["land register: no answer", "subsidy register: 404"]
 }
 
 test "a village that doesn't count shows just its longer list, if the other has no new farms" {
   (whole, part) = (each(0, 4, 9), each(0, 4, 9))
   (read, broken) = (complete(farms("L", 0, whole)), cut_short(farms("S", 0, part)))
-  expect examine(read, broken) is :left_out(_, seen) and seen == max(whole, part)
-  expect examine(broken, read) is :left_out(_, seen) and seen == max(whole, part)
+  expect examine(read, broken) is :left_out(_, seen) and seen_in(seen) == max(whole, part)
+  expect examine(broken, read) is :left_out(_, seen) and seen_in(seen) == max(whole, part)
 }
 
 // A village whose farms are known, as far as its lists were read. Either list may have broken off.
@@ -65,4 +68,21 @@ test "whichever lists break off, each farm that was sent is seen once, and an es
   region = north(sample.map(sent => sent.village()) + [village("A", 10, 0, 0)])
   expect region.basis().tally.seen() + region.basis().farms_left_out == truth
   if region.outcome() is :estimated(found) { expect found.total() >= truth }
+}
+
+test "a pair that's the same counts toward the overlap that an estimate needs" {
+  (land, subsidy) = (complete(farms("L", 0, 7)), complete(farms("S", 1, 8)))
+  expect north([Village { code: "A", finding: examine(land, subsidy) }]).outcome()
+    == :withheld(:too_little_overlap)
+
+  finding = examine(land, subsidy, answers(["L0,S7,same"]))
+  expect north([Village { code: "A", finding }]).outcome() is :estimated(found)
+    and found.total() == 28
+}
+
+test "decisions change the farms seen in a village that doesn't count, and no tally" {
+  (row, seen) = each(("L0,S3,same", 3), ("L1,S1,different", 5), ("L0,S4,same", 4))
+  finding = examine(complete(farms("L", 0, 3)), cut_short(farms("S", 1, 4)), answers([row]))
+  basis = north([Village { code: "A", finding }]).basis()
+  expect basis.farms_left_out == seen and basis.tally == Tally {}
 }

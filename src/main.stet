@@ -6,11 +6,12 @@ import cli
 import csv
 import io
 import tasks
+import ./decisions { ByVillage, Decisions }
 import ./frame { Region }
 import ./register { Register }
 import ./report
 import ./sample { SampleSize }
-import ./survey { Survey, Village }
+import ./survey { Survey, Undrawn, Village }
 
 // Each register gets no more than this many calls at a time.
 const villages_at_once = 4
@@ -19,12 +20,16 @@ const villages_at_once = 4
 // with the columns region and village. LAND_URL and SUBSIDY_URL say where the registers are, and
 // LAND_TOKEN and SUBSIDY_TOKEN hold their tokens, if they need any.
 type Command =
-  | sample(frame: cli.File, Draw)            // print the villages that would be surveyed
-  | estimate(frame: cli.File, Draw, Layout)  // survey those villages, and print the report
+  | sample(frame: cli.File, Draw)                    // print the villages that would be surveyed
+  | estimate(frame: cli.File, Draw, Clerks, Layout)  // survey those villages, and print the report
 
 data Draw {
   seed: Text,                   // the same seed always draws the same villages
   per_region: SampleSize = 10,  // how many villages to draw in each region
+}
+
+data Clerks {
+  decisions: cli.File?,  // a CSV file that says which pairs are the same, and which are different
 }
 
 data Layout {
@@ -33,6 +38,7 @@ data Layout {
 
 Command is cli.Cli
 Draw is cli.Cli
+Clerks is cli.Cli
 Layout is cli.Cli
 
 // The ways that a run can fail. Each one holds the message for the user.
@@ -41,6 +47,12 @@ type Failure = bad_input(LogLine) | output_lost(LogLine)
 fn read_frame(file: cli.File) -> List<Region> {
   text = io.read_text(file.path()) catch e { fail Failure.bad_input("{e}") }
   frame.parse(text) catch e { fail Failure.bad_input("{file}: {e}") }
+}
+
+fn read_decisions(clerks: Clerks, regions: [Region]) -> ByVillage? {
+  file = try clerks.decisions
+  text = io.read_text(file.path()) catch e { fail Failure.bad_input("{e}") }
+  decisions.parse(text, regions) catch e { fail Failure.bad_input("{file}: {e}") }
 }
 
 fn print(text: Str) {
@@ -67,13 +79,20 @@ fn print_sample(regions: [Region], draw: Draw) -> u8 {
   0
 }
 
-fn survey_region(region: Region, draw: Draw, land: Register, subsidy: Register) -> Survey {
+fn survey_region(
+  region: Region,
+  draw: Draw,
+  answers: ByVillage?,
+  land: Register,
+  subsidy: Register,
+) -> Survey {
   // Each village that was drawn is in the survey, whether or not it could be read.
   claim result.drawn.map(village => village.code)
     == sample.draw(region.villages, draw.seed, draw.per_region)
   claim result.region == region.name and result.all_villages == region.villages.size
 
-  // What's said of a village comes from the two registers' answers about that village.
+  // What's said of a village comes from the two registers' answers, and the clerks', about that
+  // village.
   claim every village in result.drawn {
     any Register.fetch(first, asked) returned owners {
       any Register.fetch(second, asked_too) returned paid {
@@ -81,8 +100,19 @@ fn survey_region(region: Region, draw: Draw, land: Register, subsidy: Register) 
           and identical(second, subsidy)
           and asked == village.code
           and asked_too == village.code
-          and identical(village.finding, survey.examine(owners, paid))
+          and identical(
+            village.finding,
+            survey.examine(owners, paid, answers_for(village.code, answers)),
+          )
       }
+    }
+  }
+
+  // No other village's decisions are lost.
+  claim every code in region.villages {
+    if answers?.get(code) is some(given) {
+      result.drawn.any(village => village.code == code)
+        or result.undrawn.any(village => village.code == code and identical(village.answers, given))
     }
   }
 
@@ -93,13 +123,22 @@ fn survey_region(region: Region, draw: Draw, land: Register, subsidy: Register) 
 
   // Linking waits until the calls are over, since a large village could make them time out.
   drawn = List.filled_by(codes.size, i => {
-    Village { code: codes[i], finding: survey.examine(lists[i].0, lists[i].1) }
+    finding = survey.examine(lists[i].0, lists[i].1, answers_for(codes[i], answers))
+    Village { code: codes[i], finding }
   })
 
-  Survey { region: region.name, all_villages: region.villages.size, drawn }
+  in_sample = Set.of(codes)
+  undrawn = region.villages.filter_map(code => {
+    given = try answers?.get(code)
+    if in_sample.has(code) { none } else { Undrawn { code, answers: given } }
+  })
+
+  Survey { region: region.name, all_villages: region.villages.size, drawn, undrawn }
 }
 
-fn print_estimate(regions: [Region], draw: Draw, layout: Layout) -> u8 {
+fn answers_for(code: Str, answers: ByVillage?) -> Decisions { answers?.get(code) else Decisions() }
+
+fn print_estimate(regions: [Region], draw: Draw, answers: ByVillage?, layout: Layout) -> u8 {
   claim before sample.draw(villages, seed, size) {
     seed == draw.seed
       and size == draw.per_region
@@ -107,21 +146,24 @@ fn print_estimate(regions: [Region], draw: Draw, layout: Layout) -> u8 {
   }
 
   // The report is made as the user asked, and covers every region.
-  claim before report.render(seed, surveys, max_doubts) {
+  claim before report.render(seed, surveys, max_doubts, has_decisions) {
     seed == draw.seed
+      and has_decisions == (answers is not none)
       and max_doubts == layout.doubts
       and surveys.map(found => found.region) == regions.map(region => region.name)
   }
 
-  claim before report.render(_, surveys, _) {
+  claim before report.render(_, surveys, _, _) {
     every found in surveys {
-      any survey_region(_, _, _, _) returned made { identical(found, made) }
+      any survey_region(_, _, given, _, _) returned made {
+        identical(found, made) and identical(given, answers)
+      }
     }
   }
 
   // It's all that is printed, so no estimate goes out without its warnings and assumptions.
   claim before io.write_stdout(printed) {
-    any report.render(_, _, _) returned whole { printed == whole.bytes }
+    any report.render(_, _, _, _) returned whole { printed == whole.bytes }
   }
 
   claim never uses Console.print except [io.write_stdout]
@@ -129,14 +171,14 @@ fn print_estimate(regions: [Region], draw: Draw, layout: Layout) -> u8 {
 
   // The exit code is 0 if there's nothing to warn of in any region, and otherwise 1.
   claim if succeeds {
-    any report.render(_, surveys, _) returned _ {
+    any report.render(_, surveys, _, _) returned _ {
       result == if surveys.all(found => found.is_sound()) { 0 } else { 1 }
     }
   }
 
   (land, subsidy) = register.land_and_subsidy() catch e { fail Failure.bad_input("{e}") }
-  surveys = regions.map(region => survey_region(region, draw, land, subsidy))
-  print(report.render(draw.seed, surveys, layout.doubts))
+  surveys = regions.map(region => survey_region(region, draw, answers, land, subsidy))
+  print(report.render(draw.seed, surveys, layout.doubts, has_decisions: answers is not none))
 
   if report.warnings(surveys).is_empty() { 0 } else { io.report(1, "farms: see the warnings") }
 }
@@ -144,7 +186,10 @@ fn print_estimate(regions: [Region], draw: Draw, layout: Layout) -> u8 {
 fn run(command: Command) -> u8 {
   match command {
     :sample(file, draw) => print_sample(read_frame(file), draw)
-    :estimate(file, draw, layout) => print_estimate(read_frame(file), draw, layout)
+    :estimate(file, draw, clerks, layout) => {
+      regions = read_frame(file)
+      print_estimate(regions, draw, read_decisions(clerks, regions), layout)
+    }
   }
 }
 

@@ -377,3 +377,83 @@ test "however flaky the registers are, no village is partly counted" {
     expect_whole_villages(simulate(only: [], () => run_command(estimate_command)))
   })
 }
+
+const decisions_header = "village,land_id,subsidy_id,decision\n"
+
+test "estimate follows each village's own decisions" {
+  with_tool(() => {
+    rows = "N2,L0,S17,same\nN2,L1,S16,same\nS1,L4,S4,different\n"
+    write_file("answers.csv", decisions_header + rows)
+    run = run_command("{estimate_command} --decisions answers.csv")
+    expect run.exit_code == 0 and run.stderr == ""
+    expect rows_for("North", run.stdout)
+      == ["North 4 2 2 20 6 8 34", "North 68 5 73 6", "North 2 0"]
+    expect rows_for("South", run.stdout) == ["South 1 1 1 8 5 6 19", "South 19 3 22 3", "South 0 1"]
+  })
+}
+
+test "a file with no decisions only adds its section" {
+  with_tool(() => {
+    write_file("answers.csv", decisions_header)
+    section =
+      "DECISIONS\nRegion  Same  Different\nNorth      0          0\nSouth      0          0\n"
+    expect run_command("{estimate_command} --decisions answers.csv").stdout
+      == run_command(estimate_command).stdout.replace("DOUBTFUL", "{section}\nDOUBTFUL")
+  })
+}
+
+test "a decision that can't be applied is warned of, and changes no figure" {
+  (village, land, reason) =
+    each(("N1", "L5", "the village wasn't drawn"), ("N2", "L99", "the land holding wasn't read"))
+  with_tool(() => {
+    write_file("answers.csv", "{decisions_header}{village},{land},S4,same\n")
+    run = run_command("{estimate_command} --decisions answers.csv")
+    expect run.exit_code == 1 and run.stderr == "farms: see the warnings\n"
+    expect rows_for("North", run.stdout)
+      == ["North 4 2 2 18 8 10 36", "North 72 8 80 4", "North 0 0"]
+    expect rows_for("- ", run.stdout) == [
+      "- The decision on {land} and S4 of village {village} in North changes nothing ({reason}).",
+    ]
+  })
+}
+
+test "a bad file of decisions is refused before the settings" {
+  (text, message) = each(
+    ("village,land_id,decision\nN1,L1,same\n", "it has no column subsidy_id"),
+    ("{decisions_header}N1,,S1,same\n", "line 2: land_id is empty"),
+    (
+      "{decisions_header}N1,L1,S1,same\nN1,L2,S2,maybe\n",
+      "line 3: maybe is neither same nor different",
+    ),
+    ("{decisions_header}N1,L1,S1,same\nN9,L1,S1,different\n", "the village N9 isn't in the frame"),
+    (
+      "{decisions_header}N1,L14,S41,same\nN2,L2,S2,same\n N1\u{200b},L14,S41,Different\n",
+      "in village N1, L14 and S41 are both same and different",
+    ),
+    (
+      "{decisions_header}N1,L17,S1,same\nN1,L17,S2,SAME\n",
+      "in village N1, the land holding L17 is the same as two others",
+    ),
+    (
+      "{decisions_header}N2,L1,S23,same\nN1,L1,S1,same\nN2,L2,S23,same\n",
+      "in village N2, the subsidy holding S23 is the same as two others",
+    ),
+  )
+  with_settings([], () => {
+    write_file("answers.csv", text)
+    expect run_command("estimate frame.csv --seed 2027 --decisions answers.csv")
+      == CommandResult { exit_code: 2, stderr: "farms: answers.csv: {message}\n" }
+  })
+}
+
+test "decisions that can't be read are refused after the frame, and before any call" {
+  with_tool(() => {
+    write_file("latin.csv", concat([decisions_header, "N2,L", [0xe9], ",S1,same\n"]))
+    since = checkpoint()
+    file = each("missing.csv", "latin.csv")
+    run = run_command("{estimate_command} --decisions {file}")
+    expect run.exit_code == 2 and run.stdout == "" and run.stderr.contains(file)
+    expect since.outgoing_calls("").is_empty()
+    expect run_command("estimate none.csv --seed 1 --decisions {file}").stderr.contains("none.csv")
+  })
+}

@@ -46,6 +46,23 @@ pub fn profiles(holdings: [Holding]) -> List<Profile> {
   })
 }
 
+// The positions of each two holdings that have a parcel which neither list gives to another.
+pub fn with_common_parcel(owners: [Profile], claimants: [Profile]) -> Set<(Size, Size)> {
+  var owner_of = Map<Text, Size>()
+  for i, owner in owners {
+    for parcel in owner.parcels { owner_of[parcel] = i }
+  }
+
+  var pairs = Set<(Size, Size)>()
+  for j, claimant in claimants {
+    for parcel in claimant.parcels {
+      if owner_of.get(parcel) is some(i) { pairs.add((i, j)) }
+    }
+  }
+
+  pairs
+}
+
 fn parcel_keys(holding: Holding) -> Set<Text> {
   Set.of(holding.parcels.map(parcel => parcel_key(parcel)).filter(key => not key.is_empty()))
 }

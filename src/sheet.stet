@@ -1,0 +1,146 @@
+// The sheet on which clerks settle doubtful pairs. It can be read back as a file of decisions.
+import csv
+import ./decisions { Ids, Verdict }
+import ./evidence
+import ./frame { trimmed }
+import ./holding { Holding }
+import ./linkage { Linkage }
+import ./survey { Survey, Village }
+
+const columns: List<Text> = [
+  "region", "village", "land_id", "subsidy_id", "decision", "status", "score", "land_holder",
+  "subsidy_holder", "land_hectares", "subsidy_hectares", "land_parcels", "subsidy_parcels",
+]
+
+type Status = weak_link | near_miss | common_parcel | decided(Verdict)
+
+// A pair of one village. A decided one may lack holdings, and then has no score.
+data Row {
+  village: Text,
+  ids: Ids,
+  status: Status,
+  score: Int? = none,
+  land: Holding? = none,
+  subsidy: Holding? = none,
+}
+
+// The regions come in order of name, as `frame.parse` returns them.
+pub fn render(surveys: [Survey]) -> Text {
+  var writer = csv.Writer.for_programs(',', line_ending: :lf)
+  writer.write_row(columns)
+  for region in surveys {
+    for row in region_rows(region) { writer.write_row(cells(region.region, row)) }
+  }
+
+  writer.take_text()
+}
+
+fn region_rows(region: Survey) -> List<Row> {
+  var rows = region.drawn.flat_map(village => village_rows(village))
+  for village in region.undrawn {
+    for ids, verdict in village.answers.verdicts {
+      rows.push(Row { village: village.code, ids, status: :decided(verdict) })
+    }
+  }
+
+  rows.sort_by(row => (row.village[..], row.ids.land[..], row.ids.subsidy[..]))
+  rows
+}
+
+fn village_rows(village: Village) -> List<Row> {
+  found = village.finding.as_read()
+  (owners, claimants) = (evidence.profiles(found.land), evidence.profiles(found.subsidy))
+
+  var rows = found.decided.map(one => Row {
+    village: village.code,
+    ids: one.ids,
+    status: :decided(one.verdict),
+    score: match (one.land, one.subsidy) {
+      (some(i), some(j)) => evidence.in_full(owners[i], claimants[j]).score()
+      else => none
+    },
+    land: one.land.map(i => found.land[i]),
+    subsidy: one.subsidy.map(j => found.subsidy[j]),
+  })
+
+  if village.finding is not :counted(_) { return rows }
+  for (i, j), status in open_pairs(found, evidence.with_common_parcel(owners, claimants)) {
+    (land, subsidy) = (found.land[i], found.subsidy[j])
+    ids = Ids { land: land.id, subsidy: subsidy.id }
+    score = evidence.in_full(owners[i], claimants[j]).score()
+    rows.push(Row { village: village.code, ids, status, score, land, subsidy })
+  }
+
+  rows
+}
+
+// The undecided pairs that a clerk should look at, by their holdings' positions.
+fn open_pairs(found: Linkage, with_common_parcel: Set<(Size, Size)>) -> Map<(Size, Size), Status> {
+  links = found.pairs.filter(pair => pair.is_link())
+  linked_land = Set.of(links.map(pair => pair.land))
+  linked_subsidy = Set.of(links.map(pair => pair.subsidy))
+  decided = Set.of(found.decided.filter_map(one => (try one.land, try one.subsidy)))
+
+  var open = Map<(Size, Size), Status>()
+  for (i, j) in with_common_parcel {
+    if linked_land.has(i) or linked_subsidy.has(j) or decided.has((i, j)) { continue }
+    open[(i, j)] = :common_parcel
+  }
+
+  // A near miss may have a common parcel too, and is then shown as a near miss.
+  for pair in found.pairs {
+    if not pair.is_doubt() { continue }
+    open[(pair.land, pair.subsidy)] = if pair.is_link() { :weak_link } else { :near_miss }
+  }
+
+  open
+}
+
+// The village and the ids get no mark, since they have to be read back exactly.
+fn cells(region: Str, row: Row) -> List<Text> {
+  (decision, status) = match row.status {
+    :weak_link => ("", "weak link")
+    :near_miss => ("", "near miss")
+    :common_parcel => ("", "common parcel")
+    :decided(verdict) => (verdict.name, "decided")
+  }
+
+  [
+    without_formula(region),
+    row.village,
+    row.ids.land,
+    row.ids.subsidy,
+    decision,
+    status,
+    row.score.map(score => "{score}") else "",
+    holder_cell(row.land),
+    holder_cell(row.subsidy),
+    hectares_cell(row.land),
+    hectares_cell(row.subsidy),
+    parcels_cell(row.land),
+    parcels_cell(row.subsidy),
+  ]
+}
+
+fn holder_cell(entry: Holding?) -> Text { without_formula(entry?.holder else "") }
+
+// Registers write 0 for a size that they don't know.
+fn hectares_cell(entry: Holding?) -> Text {
+  if entry?.hectares is some(size) and size > 0.0 { "{size}" } else { "" }
+}
+
+fn parcels_cell(entry: Holding?) -> Text {
+  if entry is some(known) { without_formula(known.parcels.join("; ")) } else { "" }
+}
+
+// Marks one cell as `Writer.for_people` does, which can't be told to leave a row's ids alone.
+fn without_formula(text: Str) -> Text {
+  // As a first cell, it could lose a byte-order mark when it's read.
+  var writer = csv.Writer.for_people(',')
+  writer.write_row(["", text])
+  rows = csv.rows(writer.take_text(), ',') catch _ { panic("the writer's CSV is valid") }
+  cell = rows[0][1]
+
+  // That lets a signed number through, and a sign after spaces, which a spreadsheet may trim.
+  if trimmed(cell).get(0) is some('=' | '+' | '-' | '@') { "'{cell}" } else { cell }
+}

@@ -1,16 +1,19 @@
 // farms sample FRAME --seed TEXT
 // farms estimate FRAME --seed TEXT
+// farms review FRAME --seed TEXT
 //
 // Estimates how many farms are in neither the land register nor the subsidy register.
 import cli
 import csv
 import io
+import printf
 import tasks
 import ./decisions { ByVillage, Decisions }
 import ./frame { Region }
 import ./register { Register }
 import ./report
 import ./sample { SampleSize }
+import ./sheet
 import ./survey { Survey, Undrawn, Village }
 
 // Each register gets no more than this many calls at a time.
@@ -20,8 +23,9 @@ const villages_at_once = 4
 // with the columns region and village. LAND_URL and SUBSIDY_URL say where the registers are, and
 // LAND_TOKEN and SUBSIDY_TOKEN hold their tokens, if they need any.
 type Command =
-  | sample(frame: cli.File, Draw)                    // print the villages that would be surveyed
+  | sample(frame: cli.File, Draw)  // print the villages that would be surveyed
   | estimate(frame: cli.File, Draw, Clerks, Layout)  // survey those villages, and print the report
+  | review(frame: cli.File, Draw, Clerks)  // survey them, and print a sheet of pairs to decide
 
 data Draw {
   seed: Text,                   // the same seed always draws the same villages
@@ -60,7 +64,7 @@ fn print(text: Str) {
 }
 
 fn print_sample(regions: [Region], draw: Draw) -> u8 {
-  // Both commands draw from whole regions with the user's seed and size, so they get one sample.
+  // All commands draw from whole regions with the user's seed and size, so they get one sample.
   claim before sample.draw(villages, seed, size) {
     seed == draw.seed
       and size == draw.per_region
@@ -138,6 +142,11 @@ fn survey_region(
 
 fn answers_for(code: Str, answers: ByVillage?) -> Decisions { answers?.get(code) else Decisions() }
 
+fn survey_all(regions: [Region], draw: Draw, answers: ByVillage?) -> List<Survey> {
+  (land, subsidy) = register.land_and_subsidy() catch e { fail Failure.bad_input("{e}") }
+  regions.map(region => survey_region(region, draw, answers, land, subsidy))
+}
+
 fn print_estimate(regions: [Region], draw: Draw, answers: ByVillage?, layout: Layout) -> u8 {
   claim before sample.draw(villages, seed, size) {
     seed == draw.seed
@@ -176,11 +185,29 @@ fn print_estimate(regions: [Region], draw: Draw, answers: ByVillage?, layout: La
     }
   }
 
-  (land, subsidy) = register.land_and_subsidy() catch e { fail Failure.bad_input("{e}") }
-  surveys = regions.map(region => survey_region(region, draw, answers, land, subsidy))
+  surveys = survey_all(regions, draw, answers)
   print(report.render(draw.seed, surveys, layout.doubts, has_decisions: answers is not none))
 
   if report.warnings(surveys).is_empty() { 0 } else { io.report(1, "farms: see the warnings") }
+}
+
+fn print_sheet(regions: [Region], draw: Draw, answers: ByVillage?) -> u8 {
+  // It exits as `estimate` would.
+  claim if succeeds {
+    any survey_all(_, _, _) returned surveys {
+      result == if surveys.all(found => found.is_sound()) { 0 } else { 1 }
+    }
+  }
+
+  surveys = survey_all(regions, draw, answers)
+  print(sheet.render(surveys))
+
+  warnings = report.warnings(surveys)
+  for warning in warnings {
+    io.print_error("farms: {printf.replace_control_chars(warning)}")
+  }
+
+  if warnings.is_empty() { 0 } else { 1 }
 }
 
 fn run(command: Command) -> u8 {
@@ -189,6 +216,10 @@ fn run(command: Command) -> u8 {
     :estimate(file, draw, clerks, layout) => {
       regions = read_frame(file)
       print_estimate(regions, draw, read_decisions(clerks, regions), layout)
+    }
+    :review(file, draw, clerks) => {
+      regions = read_frame(file)
+      print_sheet(regions, draw, read_decisions(clerks, regions))
     }
   }
 }

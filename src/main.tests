@@ -1,4 +1,5 @@
 // These tests run the real main against two fake registers, on a simulated network and clock.
+import csv
 import json
 import server/scenarios {
   Behavior, CommandResult, FakeResponse, PeerRequest, Peers, checkpoint, peer_address, run_command,
@@ -12,6 +13,7 @@ with scenarios
 
 const frame_csv = "region,village\nNorth,N1\nNorth,N2\nNorth,N3\nNorth,N4\nSouth,S1\n"
 const estimate_command = "estimate frame.csv --seed 2027 --per-region 2"
+const review_command = "review frame.csv --seed 2027 --per-region 2"
 
 // In each village, 9 farms are on both lists, 4 only have land and 5 only have a subsidy. Each list
 // takes two pages.
@@ -280,7 +282,7 @@ test "--doubts says how many doubtful links are listed, and all are still counte
 }
 
 test "output that's lost exits with 3" {
-  command = each("sample frame.csv --seed 2027", estimate_command)
+  command = each("sample frame.csv --seed 2027", estimate_command, review_command)
   with_tool(() => {
     process = start_command(command)
     process.close_output()
@@ -441,7 +443,7 @@ test "a bad file of decisions is refused before the settings" {
   )
   with_settings([], () => {
     write_file("answers.csv", text)
-    expect run_command("estimate frame.csv --seed 2027 --decisions answers.csv")
+    expect run_command("{each("estimate", "review")} frame.csv --seed 2027 --decisions answers.csv")
       == CommandResult { exit_code: 2, stderr: "farms: answers.csv: {message}\n" }
   })
 }
@@ -451,9 +453,70 @@ test "decisions that can't be read are refused after the frame, and before any c
     write_file("latin.csv", concat([decisions_header, "N2,L", [0xe9], ",S1,same\n"]))
     since = checkpoint()
     file = each("missing.csv", "latin.csv")
-    run = run_command("{estimate_command} --decisions {file}")
+    run = run_command("{each(estimate_command, review_command)} --decisions {file}")
     expect run.exit_code == 2 and run.stdout == "" and run.stderr.contains(file)
     expect since.outgoing_calls("").is_empty()
     expect run_command("estimate none.csv --seed 1 --decisions {file}").stderr.contains("none.csv")
+  })
+}
+
+const sheet_header = "region,village,land_id,subsidy_id,decision,status,score,land_holder,"
+  + "subsidy_holder,land_hectares,subsidy_hectares,land_parcels,subsidy_parcels\n"
+
+test "a sheet with no rows is printed, and is read back as no decisions" {
+  with_tool(() => {
+    expect run_command(review_command) == CommandResult { stdout: sheet_header }
+  })
+
+  with_settings([], () => {
+    write_file("answers.csv", sheet_header)
+    expect run_command("{review_command} --decisions answers.csv")
+      == CommandResult { exit_code: 2, stderr: "farms: LAND_URL isn't set\n" }
+  })
+}
+
+test "review lists the counted villages' doubts in order, and logs the report's warnings" {
+  Peers.has_tenants = true
+  Peers.cut_short = "N4"
+  with_tool(() => {
+    write_file("answers.csv", "{decisions_header}N3,L1,S1,Same\n")
+    run = run_command("{review_command} --decisions answers.csv")
+    numbers = [10, 11, 12, 4, 5, 6, 7, 8, 9]
+    rows = numbers.map(n => "L{n},S{n},,weak link,60,Ana Petrova,Boris Iliev,,,{n},{n}\n")
+    expect run.stdout
+      == sheet_header
+        + rows.map(row => "North,N2,{row}").join("")
+        + "North,N3,L1,S1,same,decided,,,,,,,\n"
+        + rows.map(row => "South,S1,{row}").join("")
+
+    warnings =
+      rows_for("- ", run_command("{estimate_command} --decisions answers.csv --doubts 0").stdout)
+    expect run.exit_code == 1 and warnings.size == 2
+    expect run.stderr == warnings.map(warning => "farms: {warning[2..]}\n").join("")
+  })
+}
+
+test "an untouched sheet gives the same survey again, and a filled one is followed, whatever the ids" {
+  id = each("=1+1", "'=1", "-7", "007", " a ", "a,\"b\"", "a\r\nb\r", "\u{feff}", "\u{0}\u{1b}")
+  entry = Holding { id, holder: id, parcels: ["50"] }
+  Peers.pages[("land", "N2")] = only_page("N2", farms("L", 0, 9) + [entry])
+  Peers.pages[("subsidy", "N2")] =
+    only_page("N2", farms("S", 0, 9) + [Holding { ..entry, holder: none }])
+  with_tool(() => {
+    first = run_command(review_command)
+    expect csv.rows(first.stdout, ',')[1][..6] == ["North", "N2", id, id, "", "weak link"]
+    write_file("sheet.csv", first.stdout)
+    expect run_command("{review_command} --decisions sheet.csv") == first
+    expect rows_for("Total", run_command("{estimate_command} --decisions sheet.csv").stdout)
+      == rows_for("Total", run_command(estimate_command).stdout)
+
+    write_file("sheet.csv", first.stdout.replace(",,weak link,", ",different,weak link,"))
+    filled = run_command("{estimate_command} --decisions sheet.csv")
+    expect filled.exit_code == 0 and rows_for("North", filled.stdout)[0] == "North 4 2 2 18 5 6 29"
+
+    second = run_command("{review_command} --decisions sheet.csv")
+    expect second.stdout == first.stdout.replace(",,weak link,", ",different,decided,")
+    write_file("sheet.csv", second.stdout)
+    expect run_command("{estimate_command} --decisions sheet.csv") == filled
   })
 }

@@ -2,6 +2,8 @@
 # Runs the built command over real sockets, against the demo's registers, whose truth is known.
 import csv
 import hashlib
+import io
+import json
 import os
 import pathlib
 import re
@@ -16,6 +18,14 @@ import registers
 
 class Registers(registers.Registers):
     def reply(self, body):
+        if self.path.startswith("/subsidy/holdings?village=let"):
+            # A fifth of the claims are tenants', for a part of the holding.
+            page = json.loads(body)
+            for claim in page["holdings"][::5]:
+                if claim["parcels"]:
+                    claim.update(holder="A Tenant", hectares=0.1, parcels=claim["parcels"][:1])
+            body = json.dumps(page).encode()
+
         if self.path != "/subsidy/holdings?village=broken":
             return super().reply(body)
 
@@ -29,9 +39,10 @@ class Registers(registers.Registers):
 settings = registers.start(int(os.environ["PORT"]), Registers)
 
 
-def run(command, frame, per_region, exit_code=0):
+def run(command, frame, per_region, exit_code=0, options=()):
     done = subprocess.run(
-        [os.environ["PROGRAM"], command, frame, "--seed", "2027", "--per-region", str(per_region)],
+        [os.environ["PROGRAM"], command, frame, "--seed", "2027", "--per-region", str(per_region),
+         *options],
         env={**os.environ, **settings}, capture_output=True, encoding="utf-8", timeout=300,
     )
     assert done.returncode == exit_code, done
@@ -84,6 +95,48 @@ def test_a_body_that_breaks_off_leaves_its_village_out():
 def test_a_thousand_villages_and_a_huge_one():
     rows = [(f"R{number % 20}", f"V{number}") for number in range(2000)] + [("City", "big-5000")]
     check_total(run("estimate", write_frame(rows), 50), rows)
+
+
+def write_sheet(rows):
+    with open("sheet.csv", "w", encoding="utf-8", newline="") as file:
+        writer = csv.DictWriter(file, rows[0].keys())
+        writer.writeheader()
+        writer.writerows(rows)
+    return "--decisions", "sheet.csv"
+
+
+def test_clerks_who_know_the_truth_settle_every_doubt():
+    rows = [("North", f"let{number}") for number in range(100)] + [("North", "big-2000")]
+    frame = write_frame(rows)
+    truth = {
+        (village, farm["land"]["id"], farm["subsidy"]["id"])
+        for _, village in rows
+        for farm in registers.farms(village)
+        if farm["land"] and farm["subsidy"]
+    }
+
+    # An answer can free a holding for another doubtful pair, so it takes a few rounds.
+    options, statuses = (), set()
+    for _ in range(30):
+        sheet = list(csv.DictReader(io.StringIO(run("review", frame, 200, options=options))))
+        pairs = [(row["village"], row["land_id"], row["subsidy_id"]) for row in sheet]
+        assert pairs == sorted(set(pairs))
+        statuses |= {row["status"] for row in sheet}
+        if all(row["decision"] for row in sheet):
+            break
+        for row, pair in zip(sheet, pairs):
+            row["decision"] = "same" if pair in truth else "different"
+        options = write_sheet(sheet)
+
+    assert statuses == {"weak link", "near miss", "common parcel", "decided"}, statuses
+    report = run("estimate", frame, 200, options=options)
+    assert "DOUBTFUL LINKS\nThere are none." in report, report
+    same = len(truth.intersection(pairs))
+    assert numbers(report.split("DECISIONS")[1], "North") == [same, len(pairs) - same], report
+
+    # Only a few claims without parcels are still missed.
+    before = numbers(run("estimate", frame, 200), "North")[3]
+    assert before < 0.95 * len(truth) < 0.99 * len(truth) < numbers(report, "North")[3] <= len(truth)
 
 
 for name, test in list(globals().items()):

@@ -78,6 +78,13 @@ fn Decisions.add(edit self, decision: Decision) {
     }
   }
 
+  claim if succeeds {
+    every ids: Ids {
+      @verdicts.get(ids)
+        == if ids == decision.ids { some(decision.verdict) } else { (old @verdicts).get(ids) }
+    }
+  }
+
   (village, ids) = (decision.village[..], decision.ids)
   if @verdicts.get(ids) is some(earlier) {
     if earlier != decision.verdict { fail Refusal.both_ways(village, ids) }
@@ -125,7 +132,17 @@ fn by_village(decided: [Decision], regions: [Region]) -> ByVillage {
 
   codes = Set.of(regions.flat_map(region => region.villages))
   var villages = ByVillage()
-  for decision in decided {
+  for at, decision in decided {
+    invariant every earlier in decided[..at] {
+      villages.get(earlier.village) is some(found)
+        and found.verdicts.get(earlier.ids) == earlier.verdict
+    }
+
+    invariant every village, found in villages {
+      codes.has(village)
+        and every ids, verdict in found.verdicts { decided.has(Decision { village, ids, verdict }) }
+    }
+
     if not codes.has(decision.village) { fail Refusal.unknown_village(decision.village) }
     villages.get_or_insert(decision.village, Decisions()).add(decision)
   }

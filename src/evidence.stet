@@ -104,7 +104,11 @@ pub fn in_full(a: Profile, b: Profile) -> Evidence {
 
 // Returns none unless the pair scores at least enough for a near miss.
 pub fn compare(a: Profile, b: Profile) -> Evidence? {
-  spec full = in_full(a, b)
+  spec full = Evidence {
+    parcels: parcel_agreement(a, b),
+    name: names.likeness(a.name, b.name),
+    size: size_agreement(a, b),
+  }
 
   // Skipping the names never loses a pair.
   claim (result is not none) == (full.score() >= 40)

@@ -93,16 +93,63 @@ pub fn link(
   land = land_list.sorted_by(holding => holding.id[..])
   subsidy = subsidy_list.sorted_by(holding => holding.id[..])
 
-  (owners, claimants) = (evidence.profiles(land), evidence.profiles(subsidy))
   decided = locate(answers, land, subsidy)
-  var ranked = candidates(owners, claimants)
-  ranked.retain(pair => answers.about(land[pair.land].id, subsidy[pair.subsidy].id) is none)
-  ranked.append(confirmed(decided, owners, claimants))
+  var ranked = offers(land, subsidy, answers, decided)
   ranked.sort_by_int(pair => -pair.rank())
   pairs = one_to_one(ranked)
+
+  // A confirmed pair could only lose to another with one of its holdings, and there's no such
+  // rival.
+  prove every offer in ranked {
+    if offer.is_confirmed {
+      any pair in pairs {
+        pair.is_confirmed
+          and land[pair.land].id == land[offer.land].id
+          and subsidy[pair.subsidy].id == subsidy[offer.subsidy].id
+      }
+    }
+  }
+
   proof pigeonhole_in_range(pairs, pair => pair.land, 0, land.size)
   proof pigeonhole_in_range(pairs, pair => pair.subsidy, 0, subsidy.size)
   Linkage { pairs, land, subsidy, decided }
+}
+
+// The pairs that are said to be the same, and the undecided ones that score 40 or more.
+fn offers(
+  land: [Holding],
+  subsidy: [Holding],
+  answers: Decisions,
+  decided: [Decided],
+) -> List<Pair> {
+  proved require records(decided, answers, land, subsidy)
+
+  claim every pair in result {
+    has_own_evidence(pair, evidence.profiles(land), evidence.profiles(subsidy))
+      and follows(pair, answers.about(land[pair.land].id, subsidy[pair.subsidy].id))
+  }
+
+  claim every i, owner in evidence.profiles(land) {
+    every j, claimant in evidence.profiles(subsidy) {
+      if evidence.compare(owner, claimant) is some(offer)
+          and answers.about(land[i].id, subsidy[j].id) is none {
+        result.has(Pair { land: i, subsidy: j, evidence: offer })
+      }
+    }
+  }
+
+  claim every one in decided {
+    if one.is_applied() and one.verdict is :same {
+      any pair in result {
+        pair.is_confirmed and one.land == pair.land and one.subsidy == pair.subsidy
+      }
+    }
+  }
+
+  (owners, claimants) = (evidence.profiles(land), evidence.profiles(subsidy))
+  var pairs = candidates(owners, claimants)
+  pairs.retain(pair => answers.about(land[pair.land].id, subsidy[pair.subsidy].id) is none)
+  pairs + confirmed(decided, owners, claimants)
 }
 
 fn locate(answers: Decisions, land: [Holding], subsidy: [Holding]) -> List<Decided> {
@@ -115,12 +162,27 @@ fn locate(answers: Decisions, land: [Holding], subsidy: [Holding]) -> List<Decid
 }
 
 fn positions(holdings: [Holding]) -> Map<Text, Size> {
+  claim every id, at in result { at < holdings.size and holdings[at].id == id }
+  claim every holding in holdings { result.has(holding.id) }
+
   var by_id = Map<Text, Size>()
   for at, holding in holdings { by_id[holding.id] = at }
   by_id
 }
 
 fn confirmed(decided: [Decided], owners: [Profile], claimants: [Profile]) -> List<Pair> {
+  claim every pair in result {
+    pair.is_confirmed and has_own_evidence(pair, owners, claimants) and any one in decided {
+      one.verdict is :same and one.land == pair.land and one.subsidy == pair.subsidy
+    }
+  }
+
+  claim every one in decided {
+    if one.is_applied() and one.verdict is :same {
+      any pair in result { one.land == pair.land and one.subsidy == pair.subsidy }
+    }
+  }
+
   decided.filter_map(decision => {
     if decision.verdict is :different { return none }
     (i, j) = (try decision.land, try decision.subsidy)
@@ -207,12 +269,12 @@ pub spec fn records(
   land: [Holding],
   subsidy: [Holding],
 ) -> Bool {
-  decided.map(one => (one.ids, one.verdict))
-      == answers.verdicts.map((ids, verdict) => (ids, verdict))
-    and every one in decided {
-      is_place_of(one.ids.land, one.land, land)
-        and is_place_of(one.ids.subsidy, one.subsidy, subsidy)
-    }
+  decided.size == answers.verdicts.size and every at, one in decided {
+    one.ids == answers.verdicts.key_at(at)
+      and one.verdict == answers.verdicts.value_at(at)
+      and is_place_of(one.ids.land, one.land, land)
+      and is_place_of(one.ids.subsidy, one.subsidy, subsidy)
+  }
 }
 
 spec fn is_place_of(id: Str, place: Size?, holdings: [Holding]) -> Bool {

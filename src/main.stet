@@ -192,6 +192,18 @@ fn print_estimate(regions: [Region], draw: Draw, answers: ByVillage?, layout: La
 }
 
 fn print_sheet(regions: [Region], draw: Draw, answers: ByVillage?) -> u8 {
+  // The sheet is of the survey that the user asked for, and is all that goes to standard output.
+  claim before survey_all(all, drawn, given) {
+    identical(all, regions) and drawn == draw and identical(given, answers)
+  }
+
+  claim before io.write_stdout(printed) {
+    any survey_all(_, _, _) returned surveys { printed == sheet.render(surveys).bytes }
+  }
+
+  claim never uses Console.print except [io.write_stdout]
+  claim if succeeds { io.write_stdout returned _ }
+
   // It exits as `estimate` would.
   claim if succeeds {
     any survey_all(_, _, _) returned surveys {

@@ -36,6 +36,29 @@ pub fn render(surveys: [Survey]) -> Text {
 }
 
 fn region_rows(region: Survey) -> List<Row> {
+  // Every decision is repeated, applied or not, and no other row has one.
+  claim every village in region.drawn {
+    every one in village.finding.as_read().decided {
+      repeats(result, village.code, one.ids, one.verdict)
+    }
+  }
+
+  claim every village in region.undrawn {
+    every ids, verdict in village.answers.verdicts { repeats(result, village.code, ids, verdict) }
+  }
+
+  claim every row in result {
+    if row.status is :decided(verdict) {
+      region.drawn.any(
+        village => village.code == row.village and has_decision(village, row.ids, verdict)
+      )
+        or region.undrawn.any(
+          village => village.code == row.village
+            and village.answers.verdicts.get(row.ids) == verdict
+        )
+    }
+  }
+
   var rows = region.drawn.flat_map(village => village_rows(village))
   for village in region.undrawn {
     for ids, verdict in village.answers.verdicts {
@@ -47,7 +70,28 @@ fn region_rows(region: Survey) -> List<Row> {
   rows
 }
 
+spec fn repeats(rows: [Row], code: Str, ids: Ids, verdict: Verdict) -> Bool {
+  rows.any(row => row.village == code and row.ids == ids and row.status == :decided(verdict))
+}
+
+spec fn has_decision(village: Village, ids: Ids, verdict: Verdict) -> Bool {
+  village.finding.as_read().decided.any(one => one.ids == ids and one.verdict == verdict)
+}
+
 fn village_rows(village: Village) -> List<Row> {
+  claim every one in village.finding.as_read().decided {
+    repeats(result, village.code, one.ids, one.verdict)
+  }
+
+  claim every row in result {
+    row.village == village.code
+      and if row.status is :decided(verdict) {
+        has_decision(village, row.ids, verdict)
+      } else {
+        village.finding is :counted(_)
+      }
+  }
+
   found = village.finding.as_read()
   (owners, claimants) = (evidence.profiles(found.land), evidence.profiles(found.subsidy))
 
@@ -76,6 +120,8 @@ fn village_rows(village: Village) -> List<Row> {
 
 // The undecided pairs that a clerk should look at, by their holdings' positions.
 fn open_pairs(found: Linkage, with_common_parcel: Set<(Size, Size)>) -> Map<(Size, Size), Status> {
+  claim every _, status in result { status is not :decided(_) }
+
   links = found.pairs.filter(pair => pair.is_link())
   linked_land = Set.of(links.map(pair => pair.land))
   linked_subsidy = Set.of(links.map(pair => pair.subsidy))

@@ -520,3 +520,19 @@ test "an untouched sheet gives the same survey again, and a filled one is follow
     expect run_command("{estimate_command} --decisions sheet.csv") == filled
   })
 }
+
+test "a sheet can replace its file, with the decisions that weren't applied or don't count" {
+  Peers.has_tenants = true
+  Peers.cut_short = "N4"
+  with_tool(() => {
+    rows = "N1,L1,S1,same\nN2,L4,S5,SAME\nN2,L6,S6,different\nN2,L99,S7,same\nN4,L4,S4,different\n"
+    write_file("answers.csv", decisions_header + rows)
+    sheet_run = run_command("{review_command} --decisions answers.csv")
+    expect sheet_run.stdout.count(",decided,") == 5
+    write_file("sheet.csv", sheet_run.stdout)
+    for command in [estimate_command, review_command] {
+      expect run_command("{command} --decisions sheet.csv")
+        == run_command("{command} --decisions answers.csv")
+    }
+  })
+}

@@ -136,7 +136,8 @@ def test_clerks_who_know_the_truth_settle_every_doubt():
 
     # Only a few claims without parcels are still missed.
     before = numbers(run("estimate", frame, 200), "North")[3]
-    assert before < 0.95 * len(truth) < 0.99 * len(truth) < numbers(report, "North")[3] <= len(truth)
+    after = numbers(report, "North")[3]
+    assert before < 0.95 * len(truth) and 0.99 * len(truth) < after <= len(truth), report
 
 
 for name, test in list(globals().items()):

@@ -2,7 +2,8 @@
 `farms` estimates how many farms are missing from both a land register and a subsidy register. It
 draws a repeatable sample of villages in each region, fetches both lists of each, and links the
 holdings that they share. The smaller the overlap, the more farms both have probably missed. It
-reports the totals, what they assume, and the doubtful links that would most change them.
+reports the totals, what they assume, and the doubtful links that would most change them. Clerks can
+settle those on a sheet, and the estimate then follows their answers.
 
 ## Running it
 This tries it on two made-up registers, which stop by themselves after five minutes.
@@ -26,10 +27,40 @@ The frame is a CSV file of **all** villages, with the columns `region` and `vill
 has one header line, and a second one is refused.
 `--per-region` and `--doubts` are 10 by default. If a register needs a bearer token, put it in
 `LAND_TOKEN` or `SUBSIDY_TOKEN`. A token is only sent over https, or to this machine.
-`estimate` refuses one address for both registers, whatever the tokens are.
+`estimate` and `review` refuse one address for both registers, whatever the tokens are.
 
 It exits with 0 for a report without warnings, 1 for one with warnings, 2 for a bad command line,
-setting or frame, and 3 if output was lost.
+setting, frame or file of decisions, and 3 if output was lost.
+
+## Settling doubtful links
+    tmp/farms review demo/frame.csv --seed 2027 > tmp/sheet.csv
+    # Clerks write "same" or "different" in the column "decision".
+    tmp/farms estimate demo/frame.csv --seed 2027 --decisions tmp/sheet.csv
+    tmp/farms review demo/frame.csv --seed 2027 --decisions tmp/sheet.csv > tmp/next.csv
+
+`review` surveys as `estimate` does, and exits as it would, with the warnings on standard error. It
+prints CSV in UTF-8, with a row for each of these pairs, their score, and both holdings' names, sizes
+and parcels:
+
+| Status | The pair |
+|-|-|
+| `weak link`, `near miss` | is a doubt in a village that counts, whatever its effect |
+| `common parcel` | is any other undecided one in such a village, where neither holding is linked, and both have a parcel that neither list gives to another holding. That's often a tenant's claim |
+| `decided` | is in the file of decisions, so the new sheet can replace that file |
+
+An answer can free a holding for another doubtful pair, so review again until no row is blank. Print
+to a new file, since the shell would empty the old one before it's read. A name or a parcel that
+could run as a formula gets a `'`. Ids and village codes get none, so **import the sheet's columns as
+text**, or a spreadsheet may run an id or turn `007` into `7`.
+
+`--decisions` takes any CSV file with the columns `village`, `land_id`, `subsidy_id` and `decision`.
+Ids are exact, and a row with a blank decision is skipped. Any pair of a village may be decided.
+- `same` links the pair whatever its score, ahead of every scored pair.
+- `different` keeps it apart, and leaves both holdings free for other partners.
+- A decision whose village wasn't drawn, or whose holdings weren't both read, gets a warning and
+  changes nothing. The report's section DECISIONS counts the others.
+- The file is refused for a missing column, an empty id, another word as a decision, a village that
+  isn't in the frame, a pair that's decided both ways, or a holding that's `same` with two partners.
 
 ## The registers' API
 Both answer `GET URL/holdings?village=CODE`, with `&cursor=NEXT` added for each later page:
@@ -79,10 +110,17 @@ Proved, for every input on which the code returns:
   list has just the ids that were sent, none of its holdings was unreadable, and all its pages agree
   on the village, the total and the revision. A village counts when both its lists are complete, and
   only then.
-- **Links.** Each holding is linked at most once. Two holdings that score 40 or more are paired,
-  unless one of them is in a pair that scores at least as much. A pair is a link from 55, and a doubt
-  below 80. Parcels that agree in full are enough for a link, and parcels that don't agree at all
-  rule one out. A link with no parcels to compare is always weak.
+- **Links.** Each holding is linked at most once, whatever is decided. Two undecided holdings that
+  score 40 or more are paired, unless one of them is in a pair that's decided `same`, or scores at
+  least as much. An undecided pair is a link from 55, and a doubt below 80. For such a pair, parcels
+  that agree in full are enough for a link, parcels that don't agree at all rule one out, and a link
+  with no parcels to compare is always weak.
+- **Decisions.** Of the rows that were read from the file, none is lost. A file that's accepted has
+  only the frame's villages, no pair that's decided both ways, and no holding that's `same` with two
+  partners. If its village was drawn and both holdings were read, a `same` pair is linked and a
+  `different` one isn't paired, and neither is a doubt. Every other decision gets a warning.
+- **The sheet.** Its rows repeat every decision, applied or not, and no other row has one. `review`
+  prints that sheet and nothing else on standard output, and exits as `estimate` would.
 - **Farms seen.** No region's "All farms" is below the distinct farms in its counted villages. A
   village that doesn't count is put down for the distinct farms on both its lists, as far as they
   were read, even on a page that made a list incomplete, or beside an unreadable holding.
@@ -105,7 +143,8 @@ Where the proofs stop:
 - "Distinct farms" takes the links to be right, and the claims about scores take as given how well
   two names, sizes or sets of parcels agree. A parcel that a list gives to several holdings is no
   evidence either way, so two holdings that have only such parcels are compared as if they had none.
-- They end at the figures, and don't cover how those are laid out or what a warning's words say.
+- They end at the figures and the sheet's rows, and don't cover how those are laid out or what a
+  warning's words say.
 
 Only tested: that the draw follows its recipe and is fair; that the frame's rows and the command
 line's options are read rightly, and a repeated header is refused; that one address for both registers
@@ -115,3 +154,8 @@ ties; how a total is split between "on a list" and "on neither"; the standard er
 regions of known size; the size of a doubt's effect; that the report prints and adds up the right
 figures, and lists as many doubts as were asked for; and exit codes 2 and 3. The scores' weights have
 only met made-up registers.
+
+Of the clerks' work, these are only tested: reading the file's rows, and that a good file is accepted;
+the numbers under DECISIONS; which undecided pairs are on the sheet, their order and their cells; the
+marks on formulas, though not in a real spreadsheet; the warnings of `review`; and that an untouched
+sheet, fed back, gives the same figures.

@@ -1,10 +1,11 @@
 # Notes
 
 ## Open questions about the spec
-- Should the sheet protect ids from a spreadsheet too? The ticket asks that only of names and parcels,
-  and says that ids are exact. So ids and village codes are written and read with no mark. A
-  spreadsheet can then run an id such as `=1+1`, or save `007` as `7`, unless those columns are
-  imported as text. A decision with a changed id is warned of, unless that's another holding's id.
+- May `--round` show fewer farms than were seen? The ticket asks for the nearest multiple, but the spec
+  says that no estimate falls below the farms seen (rule 4), and the ticket doesn't lift that. So where
+  the nearest multiple is below them, and only there, a figure for all farms goes up to the next one.
+  With `--round 100`, 140 farms of which 126 were seen read 200, not 100. An N that's large for a
+  region overstates it: with `--round 1000`, the same farms read 1,000, not 0.
 
 ## Rules that must always hold
 1. The same villages and the same seed always give the same sample.
@@ -12,11 +13,13 @@
    never counts as complete.
 3. Each holding is linked at most once, whatever is decided.
 4. No region's "All farms" is below its distinct farms seen, including those beside an unreadable
-   holding.
+   holding. That holds when it's rounded too.
 5. Too little overlap produces a warning in place of an estimate.
 6. No estimate is shown without the assumption that the lists are independent.
 7. Every decision is followed, warned of or refused.
 8. An untouched sheet, fed back, gives the figures of the survey that made it.
+9. Every figure that's rounded is a multiple of `--round`.
+10. Rounding never changes which regions have an estimate, the warnings or the exit code.
 
 ## Other rules
 - Both registers speak the paged JSON API that README.md sets out.
@@ -63,6 +66,11 @@
   other list while it's compared with one of those. A size of 0 is unknown.
 - Unknown parcels score 20, an unknown size 5 and an unknown name 0. Ties go to the lowest ids.
 - If a region has no estimate, there's no total, only a sum that's labeled as of the other regions.
+- When it's rounded, the last row's "All farms" covers the farms seen in the regions that it adds up.
+  "Farms if all are wrong" and "Farms if all are links" each cover the distinct farms that there would
+  then be. "On a list" and "On neither" always go to the nearest multiple, even if that's 0.
+- With `--round` above 1, the heading and the line on rounding are there even if no region has an
+  estimate. A figure that went up to cover the farms seen isn't marked.
 - The standard error is "unknown" if one village stands for several, and then so is the total's.
 - A doubt that would change no total is counted, but isn't listed.
 - A decision that's applied in a village that doesn't count is in its region's numbers under
@@ -78,3 +86,5 @@
 - The sheet shows names, sizes and parcels as they were sent, and a size of 0 as blank. A name, a
   region or a list of parcels that could run as a formula gets a `'` in front, or after a separator
   inside it.
+- Ids and village codes are exact and unmarked on the sheet, though a spreadsheet could run or change
+  one. A decision with a changed id is warned of, unless that's another holding's id.

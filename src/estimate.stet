@@ -15,6 +15,9 @@ pub data Basis {
   farms_left_out: Size = 0,  // that were seen in villages that don't count
 } where counted_villages <= all_villages
 
+// The distinct farms in all the villages that were drawn, whether or not they count.
+pub fn Basis.farms_seen(self) -> Int { @tally.seen() + @farms_left_out }
+
 // Farms in the whole region that are on at least one list, and on neither.
 pub data Estimate { listed: Int, missed: Int }
 
@@ -76,9 +79,7 @@ pub fn of_region(basis: Basis) -> Outcome {
     missed: basis.scale_up(i128(land_only) * subsidy_only, both + 1),
   }
 
-  if farms.total() < basis.tally.seen() + basis.farms_left_out {
-    return :withheld(:below_farms_seen)
-  }
+  if farms.total() < basis.farms_seen() { return :withheld(:below_farms_seen) }
 
   :estimated(farms)
 }

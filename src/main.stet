@@ -155,14 +155,14 @@ fn print_estimate(regions: [Region], draw: Draw, answers: ByVillage?, layout: La
   }
 
   // The report is made as the user asked, and covers every region.
-  claim before report.render(seed, surveys, max_doubts, has_decisions) {
+  claim before report.render(seed, surveys, max_doubts, has_decisions, _) {
     seed == draw.seed
       and has_decisions == (answers is not none)
       and max_doubts == layout.doubts
       and surveys.map(found => found.region) == regions.map(region => region.name)
   }
 
-  claim before report.render(_, surveys, _, _) {
+  claim before report.render(_, surveys, _, _, _) {
     every found in surveys {
       any survey_region(_, _, given, _, _) returned made {
         identical(found, made) and identical(given, answers)
@@ -172,7 +172,7 @@ fn print_estimate(regions: [Region], draw: Draw, answers: ByVillage?, layout: La
 
   // It's all that is printed, so no estimate goes out without its warnings and assumptions.
   claim before io.write_stdout(printed) {
-    any report.render(_, _, _, _) returned whole { printed == whole.bytes }
+    any report.render(_, _, _, _, _) returned whole { printed == whole.bytes }
   }
 
   claim never uses Console.print except [io.write_stdout]
@@ -180,7 +180,7 @@ fn print_estimate(regions: [Region], draw: Draw, answers: ByVillage?, layout: La
 
   // The exit code is 0 if there's nothing to warn of in any region, and otherwise 1.
   claim if succeeds {
-    any report.render(_, surveys, _, _) returned _ {
+    any report.render(_, surveys, _, _, _) returned _ {
       result == if surveys.all(found => found.is_sound()) { 0 } else { 1 }
     }
   }

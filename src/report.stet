@@ -8,6 +8,7 @@ import ./evidence { link_score, sure_score }
 import ./holding { Holding }
 import ./linkage { Decided }
 import ./precision
+import ./rounding { Step }
 import ./survey { Survey }
 
 // A register may answer a code that it doesn't know with an empty list. Beside a list this long,
@@ -30,6 +31,7 @@ pub fn render(
   surveys: [Survey],
   max_doubts: Size = 10,
   has_decisions: Bool = false,
+  step: Step = 1,
 ) -> Text {
   claim result.ends_with(assumptions)
   claim every warning in warnings(surveys) {
@@ -38,10 +40,10 @@ pub fn render(
 
   sections = [
     sample_section(seed, surveys),
-    estimate_section(surveys),
+    estimate_section(surveys, step),
     if has_decisions { decision_section(surveys) } else { "" },
     warning_section(surveys),
-    doubt_section(surveys),
+    doubt_section(surveys, step),
     doubt_list(surveys, max_doubts),
   ]
   sections.filter(section => not section.is_empty()).join("\n") + "\n" + assumptions
@@ -65,10 +67,10 @@ fn sample_section(seed: Str, surveys: [Survey]) -> Text {
   "THE SAMPLE (seed {printf.replace_control_chars(seed)})\n" + number_table(rows)
 }
 
-// One row of estimates, for a region or for several.
-data Figures { farms: Estimate, variance: F64? }
+// One row of estimates, for a region or for several, before it's rounded.
+data Figures { farms: Estimate, farms_seen: Int, variance: F64? }
 
-fn estimate_section(surveys: [Survey]) -> Text {
+fn estimate_section(surveys: [Survey], step: Step) -> Text {
   var rows: List<List<Text>> = [
     ["Region", "On a list", "On neither", "All farms", "Standard error"],
   ]
@@ -78,10 +80,11 @@ fn estimate_section(surveys: [Survey]) -> Text {
       :estimated(farms) => {
         figures = Figures {
           farms,
+          farms_seen: region.basis().farms_seen(),
           variance: precision.variance(region.tallies(), region.all_villages),
         }
 
-        rows.push(estimate_row(region.region, figures))
+        rows.push(estimate_row(region.region, figures, step))
         estimated.push(figures)
       }
       :withheld(_) => rows.push([region.region, "no estimate"])
@@ -91,10 +94,13 @@ fn estimate_section(surveys: [Survey]) -> Text {
   if not estimated.is_empty() {
     is_whole = estimated.size == surveys.size
     label = if is_whole { "Total" } else { "Only {estimated.size} of {surveys.size} regions" }
-    rows.push(estimate_row(label, added_up(estimated)))
+    rows.push(estimate_row(label, added_up(estimated), step))
   }
 
-  "ESTIMATED FARMS\n" + number_table(rows)
+  if step == 1 { return "ESTIMATED FARMS\n" + number_table(rows) }
+  "ESTIMATED FARMS (in multiples of {step.with_commas()})\n"
+    + number_table(rows)
+    + "Figures are rounded separately, so they may not add up.\n"
 }
 
 // Regions are sampled separately, so their variances add up too.
@@ -105,13 +111,19 @@ fn added_up(regions: [Figures]) -> Figures {
       listed: regions.sum(region => region.farms.listed),
       missed: regions.sum(region => region.farms.missed),
     },
+    farms_seen: regions.sum(region => region.farms_seen),
     variance: if variances.size == regions.size { variances.sum() } else { none },
   }
 }
 
-fn estimate_row(label: Str, figures: Figures) -> List<Text> {
+fn estimate_row(label: Str, figures: Figures, step: Step) -> List<Text> {
   farms = figures.farms
-  var cells = number_row(label, [farms.listed, farms.missed, farms.total()])
+  var cells = number_row(label, [
+    rounding.nearest(farms.listed, step),
+    rounding.nearest(farms.missed, step),
+    rounding.covering(farms.total(), figures.farms_seen, step),
+  ])
+
   cells.push(figures.variance.map(variance => standard_error(variance)) else "unknown")
   cells
 }
@@ -281,7 +293,7 @@ fn explain(warning: Warning, basis: Basis) -> Text {
   }
 }
 
-fn doubt_section(surveys: [Survey]) -> Text {
+fn doubt_section(surveys: [Survey], step: Step) -> Text {
   var rows: List<List<Text>> = [
     ["Region", "Weak links", "Farms if all are wrong", "Near misses", "Farms if all are links"],
   ]
@@ -293,9 +305,9 @@ fn doubt_section(surveys: [Survey]) -> Text {
     rows.push([
       region.region,
       weak_links.with_commas(),
-      total_with(region, -weak_links),
+      total_with(region, -weak_links, step),
       near_misses.with_commas(),
-      total_with(region, near_misses),
+      total_with(region, near_misses, step),
     ])
   }
 
@@ -304,9 +316,12 @@ fn doubt_section(surveys: [Survey]) -> Text {
     + number_table(rows)
 }
 
-fn total_with(region: Survey, more_links: Int) -> Text {
-  :estimated(farms) = doubts.outcome_with(region.basis(), more_links) else return "no estimate"
-  farms.total().with_commas()
+fn total_with(region: Survey, more_links: Int, step: Step) -> Text {
+  basis = region.basis()
+  :estimated(farms) = doubts.outcome_with(basis, more_links) else return "no estimate"
+
+  // Each new link makes one farm of two that were seen.
+  rounding.covering(farms.total(), basis.farms_seen() - more_links, step).with_commas()
 }
 
 fn doubt_list(surveys: [Survey], max_doubts: Size) -> Text {

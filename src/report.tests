@@ -285,3 +285,125 @@ test "decisions that were applied are counted after the estimates, and the other
     """
   expect render("2027", [north(), south], has_decisions: true).contains(expected)
 }
+
+test "a rounded report says so, and rounds the totals but not the errors, counts or effects" {
+  expected = """
+    THE SAMPLE (seed 2027)
+    Region  Villages  Drawn  Counted  On both  Land only  Subsidy only  Farms seen
+    North        300      3        3        9          4             5          18
+
+    ESTIMATED FARMS (in multiples of 1,000)
+    Region  On a list  On neither  All farms  Standard error
+    North       2,000           0      2,000           1,474
+    Total       2,000           0      2,000           1,474
+    Figures are rounded separately, so they may not add up.
+
+    DOUBTFUL LINKS (a score of 55 makes a link, and 80 a sure one)
+    Region  Weak links  Farms if all are wrong  Near misses  Farms if all are links
+    North            1                   2,000            1                   2,000
+
+    THOSE THAT WOULD MOST CHANGE THE RESULT (2 of 2)
+    - North, village C, score 65: 233 farms more if this link is wrong
+    """
+  expect render("2027", [doubtful_north()], step: 1000).starts_with(expected)
+}
+
+test "the last row is rounded from the exact sums, and not added up from rounded ones" {
+  text = render("2027", [Kind.whole.survey("A"), Kind.whole.survey("B")], step: 50)
+  expect rows_for("B", text)[1] == "B 50 0 100 4"          // from 72, 8 and 80
+  expect rows_for("Total", text) == ["Total 150 0 150 6"]  // from 144, 16 and 160
+}
+
+test "with no estimate at all, a rounded report still says that it's rounded" {
+  text = render("2027", [Kind.thin.survey("South")], step: 10)
+  expect text.contains("\nESTIMATED FARMS (in multiples of 10)\n")
+  expect text.contains("South   no estimate\nFigures are rounded separately")
+}
+
+test "rounding doesn't take all farms below those seen, even in a village that doesn't count" {
+  // One village of 60 farms stands for two, so there are 120.
+  (left_out, all_farms) = each((0, 100), (40, 100), (41, 200), (60, 200))
+  drawn = [village("A", 60, 0, 0), half_read("B", left_out)]
+  text = render("2027", [Survey { region: "North", all_villages: 2, drawn }], step: 100)
+  expect rows_for("North", text)[1] == "North 100 0 {all_farms} unknown"
+  expect rows_for("Total", text) == ["Total 100 0 {all_farms} unknown"]
+}
+
+test "the last row covers the farms seen in the regions that it adds up, and in no others" {
+  (farms_seen, all_farms) = each((50, 100), (51, 200))
+  regions = [
+    Survey { region: "A", all_villages: 1, drawn: [village("A", 50, 0, 0)] },
+    Survey { region: "B", all_villages: 1, drawn: [village("B", farms_seen, 0, 0)] },
+    Kind.thin.survey("C"),
+  ]
+  expect rows_for("Only", render("2027", regions, step: 100))
+    == ["Only 2 of 3 regions 100 0 {all_farms} 0"]
+}
+
+test "a rounded figure under the doubts covers the farms that there would then be" {
+  // There would be 4 farms more than the sure links if the weak link were wrong, and 2 more if the
+  // near miss were a link.
+  (sure, if_wrong, if_links) = each((16, 20, 20), (17, 30, 20), (18, 30, 20), (19, 30, 30))
+  drawn = [village("A", sure, 0, 0), weak_link("B"), near_miss("C")]
+  text = render("2027", [Survey { region: "North", all_villages: 3, drawn }], step: 10)
+  expect rows_for("North", text)[2] == "North 1 {if_wrong} 1 {if_links}"
+}
+
+// Rounds by counting up in steps, as the ticket and NOTES.md put it.
+fn rounded_slowly(figure: Int, step: Int, at_least: Int = 0) -> Text {
+  var shown = 0
+  while (shown + step - figure).abs() <= (shown - figure).abs() or shown < at_least {
+    shown += step
+  }
+
+  shown.with_commas()
+}
+
+fn rounded_figures_of(kinds: [Kind], step: Int) -> Text {
+  (listed, missed) = (kinds.sum(kind => kind.listed), kinds.sum(kind => kind.missed))
+  seen = kinds.sum(kind => match kind {
+    :whole => 36
+    :patchy => 40
+    :thin => 0
+    :doubtful => 21
+  })
+
+  "{rounded_slowly(listed, step)} {rounded_slowly(missed, step)} "
+    + "{rounded_slowly(listed + missed, step, at_least: seen)} "
+    + "{kinds.sum(kind => kind.variance).sqrt().round()}"
+}
+
+type SmallStep = Int where 2 <= it <= 120
+
+test "in any mix of regions, rounding changes its own figures and nothing else" (
+  kinds: Kinds,
+  small: SmallStep,
+  large: Step,
+) {
+  step: Step = each(small, max(large, 2))
+  surveys = List.filled_by(kinds.size, i => kinds[i].survey("R{i}"))
+
+  var expected = rows_for("", render("2027", surveys))
+    .join("\n")
+    .replace("ESTIMATED FARMS", "ESTIMATED FARMS (in multiples of {step.with_commas()})")
+  for i, kind in kinds {
+    expected = expected
+      .replace("R{i} {figures_of([kind])}\n", "R{i} {rounded_figures_of([kind], step)}\n")
+      .replace(
+        "R{i} 2 29 2 20\n",
+        "R{i} 2 {rounded_slowly(29, step, 23)} 2 {rounded_slowly(20, step, 19)}\n",
+      )
+  }
+
+  for label in ["Total", "regions"] {
+    expected = expected.replace(
+      "{label} {figures_of(kinds)}\n",
+      "{label} {rounded_figures_of(kinds, step)}\n",
+    )
+  }
+
+  expect rows_for("", render("2027", surveys, step: step))
+      .join("\n")
+      .replace("\nFigures are rounded separately, so they may not add up.", "")
+    == expected
+}

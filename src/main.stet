@@ -12,6 +12,7 @@ import ./decisions { ByVillage, Decisions }
 import ./frame { Region }
 import ./register { Register }
 import ./report
+import ./rounding { Step }
 import ./sample { SampleSize }
 import ./sheet
 import ./survey { Survey, Undrawn, Village }
@@ -38,6 +39,7 @@ data Clerks {
 
 data Layout {
   doubts: Size = 10,  // how many doubtful links to list
+  round: Step = 1,    // show the estimates in multiples of this
 }
 
 Command is cli.Cli
@@ -155,10 +157,11 @@ fn print_estimate(regions: [Region], draw: Draw, answers: ByVillage?, layout: La
   }
 
   // The report is made as the user asked, and covers every region.
-  claim before report.render(seed, surveys, max_doubts, has_decisions, _) {
+  claim before report.render(seed, surveys, max_doubts, has_decisions, step) {
     seed == draw.seed
       and has_decisions == (answers is not none)
       and max_doubts == layout.doubts
+      and step == layout.round
       and surveys.map(found => found.region) == regions.map(region => region.name)
   }
 
@@ -186,7 +189,8 @@ fn print_estimate(regions: [Region], draw: Draw, answers: ByVillage?, layout: La
   }
 
   surveys = survey_all(regions, draw, answers)
-  print(report.render(draw.seed, surveys, layout.doubts, has_decisions: answers is not none))
+  has_decisions = answers is not none
+  print(report.render(draw.seed, surveys, layout.doubts, has_decisions, layout.round))
 
   if report.warnings(surveys).is_empty() { 0 } else { io.report(1, "farms: see the warnings") }
 }

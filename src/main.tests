@@ -536,3 +536,62 @@ test "a sheet can replace its file, with the decisions that weren't applied or d
     }
   })
 }
+
+test "--round takes a whole number from 1 to a million" {
+  options = each("100", "1", "1000000 --doubts 3 --decisions answers.csv")
+  with_settings([], () => {
+    write_file("answers.csv", "{decisions_header}N1,L1,S1,same\n")
+    expect run_command("estimate frame.csv --seed 2027 --round {options}")
+      == CommandResult { exit_code: 2, stderr: "farms: LAND_URL isn't set\n" }
+  })
+}
+
+test "any other --round is refused by name, and only estimate takes it" {
+  (command, value) = each(
+    ("estimate", "0"),
+    ("estimate", "1000001"),
+    ("estimate", "2.5"),
+    ("estimate", "-100"),
+    ("estimate", "ten"),
+    ("estimate", "99999999999999999999"),
+    ("estimate", ""),
+    ("review", "100"),
+    ("sample", "100"),
+  )
+  with_settings([], () => {
+    run = run_command("{command} frame.csv --seed 2027 --round {value}")
+    expect run.exit_code == 2 and run.stdout == "" and run.stderr.contains("--round")
+  })
+}
+
+test "--round 1 gives the usual report" {
+  Peers.has_tenants = true
+  with_tool(() => {
+    expect run_command("{estimate_command} --round 1") == run_command(estimate_command)
+  })
+}
+
+test "--round rounds the estimates that follow the decisions, and not the counts of those" {
+  with_tool(() => {
+    rows = "N2,L0,S17,same\nN2,L1,S16,same\nS1,L4,S4,different\n"
+    write_file("answers.csv", decisions_header + rows)
+    run = run_command("{estimate_command} --decisions answers.csv --round 10")
+    expect run.exit_code == 0 and run.stdout.contains("ESTIMATED FARMS (in multiples of 10)\n")
+    expect rows_for("North", run.stdout)
+      == ["North 4 2 2 20 6 8 34", "North 70 10 70 6", "North 2 0"]
+    expect rows_for("South", run.stdout) == ["South 1 1 1 8 5 6 19", "South 20 0 20 3", "South 0 1"]
+    expect run.stdout.contains("so they may not add up.\n\nDECISIONS\n")
+  })
+}
+
+test "a step that's larger than every region loses no estimate, and changes no warning" {
+  Peers.cut_short = each("", "N4", "S1")
+  with_tool(() => {
+    exact = run_command(estimate_command)
+    rounded = run_command("{estimate_command} --round 1000000")
+    expect rounded.exit_code == exact.exit_code and rounded.stderr == exact.stderr
+    expect rows_for("- ", rounded.stdout) == rows_for("- ", exact.stdout)
+    expect rounded.stdout.count("no estimate") == exact.stdout.count("no estimate")
+    expect rows_for("North", rounded.stdout)[1].starts_with("North 0 0 1,000,000 ")
+  })
+}

@@ -86,6 +86,11 @@ def test_the_links_and_the_total_are_close_to_the_truth():
         assert abs(numbers(report, region)[3] - on_both) <= on_both / 100, (on_both, report)
 
 
+def test_the_demo_is_rounded_for_publication():
+    report = run("estimate", demo / "frame.csv", 10, options=("--round", "100"))
+    assert numbers(report, "Total") == [5300, 600, 5800, 186], report
+
+
 def test_a_body_that_breaks_off_leaves_its_village_out():
     report = run("estimate", write_frame([("North", "N1"), ("North", "broken")]), 2, exit_code=1)
     assert numbers(report, "North")[:3] == [2, 2, 1], report

@@ -71,11 +71,24 @@ fn sample_section(seed: Str, surveys: [Survey]) -> Text {
 data Figures { farms: Estimate, farms_seen: Int, variance: F64? }
 
 fn estimate_section(surveys: [Survey], step: Step) -> Text {
+  claim before number_row(_, shown) {
+    every figure in shown { figure % step == 0 }
+  }
+
+  // However it's rounded, "All farms" covers the farms seen in its own region, or in all those that
+  // have an estimate.
+  claim before number_row(name, shown) {
+    surveys.any(region => name == region.region and shown[2] >= farms_seen_in(region))
+      or shown[2] >= farms_to_cover(surveys)
+  }
+
   var rows: List<List<Text>> = [
     ["Region", "On a list", "On neither", "All farms", "Standard error"],
   ]
   var estimated = List<Figures>()
-  for region in surveys {
+  for at, region in surveys {
+    invariant estimated.sum(figures => figures.farms_seen) == farms_to_cover(surveys[..at])
+
     match region.outcome() {
       :estimated(farms) => {
         figures = Figures {
@@ -101,6 +114,14 @@ fn estimate_section(surveys: [Survey], step: Step) -> Text {
   "ESTIMATED FARMS (in multiples of {step.with_commas()})\n"
     + number_table(rows)
     + "Figures are rounded separately, so they may not add up.\n"
+}
+
+spec fn farms_seen_in(region: Survey) -> Int {
+  region.drawn.sum(village => village.finding.farms_seen())
+}
+
+spec fn farms_to_cover(surveys: [Survey]) -> Int {
+  surveys.sum(region => if region.outcome() is :estimated(_) { farms_seen_in(region) } else { 0 })
 }
 
 // Regions are sampled separately, so their variances add up too.
@@ -317,6 +338,17 @@ fn doubt_section(surveys: [Survey], step: Step) -> Text {
 }
 
 fn total_with(region: Survey, more_links: Int, step: Step) -> Text {
+  // Even when it's rounded, it covers the farms that there would then be.
+  claim if doubts.outcome_with(region.basis(), more_links) is :estimated(_) {
+    any rounding.covering(_, _, _) returned shown {
+      result == shown.with_commas()
+        and shown % step == 0
+        and shown >= farms_seen_in(region) - more_links
+    }
+  } else {
+    result == "no estimate"
+  }
+
   basis = region.basis()
   :estimated(farms) = doubts.outcome_with(basis, more_links) else return "no estimate"
 

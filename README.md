@@ -32,6 +32,20 @@ has one header line, and a second one is refused.
 It exits with 0 for a report without warnings, 1 for one with warnings, 2 for a bad command line,
 setting, frame or file of decisions, and 3 if output was lost.
 
+## Rounding for publication
+    tmp/farms estimate demo/frame.csv --seed 2027 --round 100
+
+`--round N` takes a whole number from 1 to 1,000,000, and the default of 1 rounds nothing. Above that,
+"On a list", "On neither", "All farms" and the two figures for farms under DOUBTFUL LINKS go to the
+nearest multiple of N, and a half goes up. The total above then reads 5,300, 600 and 5,800. Each is
+rounded by itself, so they may not add up, and the report says so. Standard errors, counts, the
+listed doubts, the warnings and the exit code stay as they are.
+
+**Rounding never takes "All farms" below the farms seen.** Where the nearest multiple would, it goes up
+to the next one. A figure under DOUBTFUL LINKS does the same for the farms that there would then be.
+With `--round 100`, 140 farms of which 126 were seen read 200. So choose an N that's small beside the
+smallest region.
+
 ## Settling doubtful links
     tmp/farms review demo/frame.csv --seed 2027 > tmp/sheet.csv
     # Clerks write "same" or "different" in the column "decision".
@@ -124,8 +138,13 @@ Proved, for every input on which the code returns:
 - **Farms seen.** No region's "All farms" is below the distinct farms in its counted villages. A
   village that doesn't count is put down for the distinct farms on both its lists, as far as they
   were read, even on a page that made a list incomplete, or beside an unreadable holding.
-- **Estimates.** A region's total is Chapman's, scaled up, to within a farm. With too little overlap a
-  region has no estimate. With enough, and no village left out, it has one.
+- **Estimates.** Before it's rounded, a region's total is Chapman's, scaled up, to within a farm. With
+  too little overlap a region has no estimate. With enough, and no village left out, it has one.
+- **Rounding.** Every figure that's rounded is a multiple of N. Rounding gives the nearest one, with a
+  half going up, or for all farms the next one if that's below the farms seen. In each row, the
+  rounded "All farms" covers the farms seen in its own region, or in all that have an estimate. A
+  rounded figure under DOUBTFUL LINKS covers the farms that there would then be. Whatever N is, the
+  report has every warning, and the exit code is the same.
 - **Doubts.** None is ranked after one with a smaller effect, and none that has an effect is left out
   of the ranking.
 - **The report.** It has a warning for each region without an estimate, each village that doesn't
@@ -154,6 +173,10 @@ ties; how a total is split between "on a list" and "on neither"; the standard er
 regions of known size; the size of a doubt's effect; that the report prints and adds up the right
 figures, and lists as many doubts as were asked for; and exit codes 2 and 3. The scores' weights have
 only met made-up registers.
+
+Of rounding, these are only tested: that each cell is rounded from the right figure, by the N that was
+asked for, and goes up only when it has to; that the rest of the report is unchanged, including which
+regions show an estimate; and that without `--round` the report is as it was.
 
 Of the clerks' work, these are only tested: reading the file's rows, and that a good file is accepted;
 the numbers under DECISIONS; which undecided pairs are on the sheet, their order and their cells; the

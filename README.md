@@ -125,28 +125,29 @@ Proved, for every input on which the code returns:
   on the village, the total and the revision. A village counts when both its lists are complete, and
   only then.
 - **Links.** Each holding is linked at most once, whatever is decided. Two undecided holdings that
-  score 40 or more are paired, unless one of them is in a pair that's decided `same`, or scores at
-  least as much. An undecided pair is a link from 55, and a doubt below 80. For such a pair, parcels
-  that agree in full are enough for a link, parcels that don't agree at all rule one out, and a link
-  with no parcels to compare is always weak.
-- **Decisions.** Of the rows that were read from the file, none is lost. A file that's accepted has
-  only the frame's villages, no pair that's decided both ways, and no holding that's `same` with two
-  partners. If its village was drawn and both holdings were read, a `same` pair is linked and a
-  `different` one isn't paired, and neither is a doubt. Every other decision gets a warning.
-- **The sheet.** Its rows repeat every decision, applied or not, and no other row has one. `review`
-  prints that sheet and nothing else on standard output, and exits as `estimate` would.
+  score 40 or more are paired, unless one of them has another partner that scores at least as much or
+  is decided `same`. An undecided pair is a link from 55, and a doubt below 80. For such a pair,
+  parcels that agree in full are enough for a link, parcels that don't agree at all rule one out, and
+  a link with no parcels to compare is always weak.
+- **Decisions.** Every decision that's read from the file is kept under its village. A file that's
+  accepted has only the frame's villages, no pair that's decided both ways, and no holding that's
+  `same` with two partners. Linking follows the decisions that it's given: if both holdings were read,
+  a `same` pair is linked, a `different` one isn't paired, and neither is a doubt. If a holding wasn't
+  read, or the village wasn't drawn, the decision gets a warning.
+- **The sheet.** A region's rows repeat each of its decisions, applied or not, and no other row has
+  one. `review` prints only the sheet on standard output, and exits as `estimate` would.
 - **Farms seen.** No region's "All farms" is below the distinct farms in its counted villages. A
   village that doesn't count is put down for the distinct farms on both its lists, as far as they
   were read, even on a page that made a list incomplete, or beside an unreadable holding.
 - **Estimates.** Before it's rounded, a region's total is Chapman's, scaled up, to within a farm. With
   too little overlap a region has no estimate. With enough, and no village left out, it has one.
-- **Rounding.** Every figure that's rounded is a multiple of N. Rounding gives the nearest one, with a
-  half going up, or for all farms the next one if that's below the farms seen. In each row, the
-  rounded "All farms" covers the farms seen in its own region, or in all that have an estimate. A
-  rounded figure under DOUBTFUL LINKS covers the farms that there would then be. Whatever N is, the
+- **Rounding.** Every figure that's rounded is a multiple of N. Rounding never takes "All farms" below
+  the farms seen, or a figure under DOUBTFUL LINKS below the farms that there would then be. The rule
+  for rounding gives the nearest multiple that this allows, and a half goes up. Whatever N is, the
   report has every warning, and the exit code is the same.
-- **Doubts.** None is ranked after one with a smaller effect, and none that has an effect is left out
-  of the ranking.
+- **Doubts.** They're ranked by their stated effect, largest first, and none that has one is left out
+  of the ranking. That effect is what one link more or fewer would do. It isn't always what deciding
+  the pair does, since a freed holding may find another partner (bug 2 in REVIEWS.md).
 - **The report.** It has a warning for each region without an estimate, each village that doesn't
   count, and each that counts with one list empty and 10 holdings or more on the other. It ends with
   the assumptions. `estimate` prints that report whole and nothing else on standard output, and then
@@ -162,23 +163,28 @@ Where the proofs stop:
 - "Distinct farms" takes the links to be right, and the claims about scores take as given how well
   two names, sizes or sets of parcels agree. A parcel that a list gives to several holdings is no
   evidence either way, so two holdings that have only such parcels are compared as if they had none.
+- They take the decisions from one file. If `--decisions` is given twice, the first file is ignored
+  without a warning (bug 1 in REVIEWS.md).
 - They end at the figures and the sheet's rows, and don't cover how those are laid out or what a
   warning's words say.
 
-Only tested: that the draw follows its recipe and is fair; that the frame's rows and the command
-line's options are read rightly, and a repeated header is refused; that one address for both registers
-is refused; the calls, with their addresses, tokens, retries and limits, against failing and flaky
-servers; which holdings are unreadable; comparing names, sizes and parcels, the exact points, and
-ties; how a total is split between "on a list" and "on neither"; the standard error, against simulated
-regions of known size; the size of a doubt's effect; that the report prints and adds up the right
-figures, and lists as many doubts as were asked for; and exit codes 2 and 3. The scores' weights have
-only met made-up registers.
-
-Of rounding, these are only tested: that each cell is rounded from the right figure, by the N that was
-asked for, and goes up only when it has to; that the rest of the report is unchanged, including which
-regions show an estimate; and that without `--round` the report is as it was.
-
-Of the clerks' work, these are only tested: reading the file's rows, and that a good file is accepted;
-the numbers under DECISIONS; which undecided pairs are on the sheet, their order and their cells; the
-marks on formulas, though not in a real spreadsheet; the warnings of `review`; and that an untouched
-sheet, fed back, gives the same figures.
+Only tested:
+- **Input.** Reading the frame's rows and the command line's options, refusing a repeated header or one
+  address for both registers, and exit codes 2 and 3.
+- **The sample.** That the draw follows its recipe, and is fair.
+- **The calls.** Their addresses, tokens, retries and limits, against failing and flaky servers, and
+  which holdings are unreadable.
+- **Links.** Comparing names, sizes and parcels, the exact points, and ties. The scores' weights have
+  only met made-up registers.
+- **Decisions.** Reading the file's rows, that a good file is accepted, that linking is given each
+  village's decisions and looks them up rightly, and the numbers under DECISIONS.
+- **The sheet.** That every region's rows are printed; which undecided pairs are on it; the rows' order
+  and cells; the marks on formulas, though not in a real spreadsheet; the warnings of `review`; and
+  that an untouched sheet, fed back, gives the same figures.
+- **Estimates.** How a total is split between "On a list" and "On neither", and the standard error,
+  against simulated regions of known size.
+- **Rounding.** That each cell follows the rule for rounding, from the right figure and with the N that
+  was asked for; that the rest of the report is unchanged, including which regions show an estimate;
+  and that without `--round` the report is as it was.
+- **The report.** That it prints and adds up the right figures, and lists as many doubts as were asked
+  for, each with the right village, holdings and size of effect.

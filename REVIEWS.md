@@ -70,3 +70,61 @@ exit code is 0.
   link of two farms with different names and sizes. So did `n/a`, when each list had it just once.
 - **A silent register costs two minutes for every four villages,** and the run never gives up early.
   Eight villages took 245 s, and each got its warning. The messages meanwhile speak of 10 s, not 30.
+
+## 2027-01-09, a second review, at 3e0b4e9
+Two more bugs, of which the second is small. They're numbered on from those above, which are still
+open. The program wasn't changed.
+
+**Tried,** on the built program, against registers on the loopback address: parcels in 66 sets of
+Unicode digits; ties among 300 namesakes; the standard error over 1,000 draws of the demo; https with
+a good, an untrusted and a misnamed certificate; gzip that's whole, cut or a bomb; answers that stall
+or drip; nulls, repeated keys and wrong types in a page; addresses with queries; signals during a
+survey; a full or closed output; frames that were joined; the sheet's marks; and 10,000 villages in 1,
+50 and 5,000 regions, with up to 57,000 decisions (under 40 s each).
+
+### Bugs, worst first
+**5. In many scripts' digits, different parcels are one, and a leading zero makes another.**
+- Input: one village has 10 sure links, and 20 unrelated holdings on each list. Add "Ana Horvat" of 2 ha
+  with parcel `១២/៣` to one list, and "Ivo Babic" of 5 ha with `១/២៣` to the other. Those are 12/3 and
+  1/23 in Khmer digits. Gujarati's `૧૨/૩` and `૧/૨૩` do the same.
+- Right: no link, and 92 farms, as in ASCII or Devanagari digits. NOTES.md says that "1/23 isn't 12/3",
+  and that parcels are compared without leading zeros.
+- Seen: a weak link, and 84 farms. If both have the same name and size, it's a sure link, with no doubt.
+- Leading zeros: give both "Ana Horvat" and 2 ha, with `០១២/៣` and `១២/៣`. That should be a link and 84
+  farms, and is a near miss and 92. With all of the demo's parcels in Gujarati or Khmer digits, in both
+  registers, no region has an estimate. In Devanagari digits, the total is 5,834 as it should be.
+- 52 of the 66 sets have both faults, including Tamil, Telugu, Kannada, Gurmukhi, Lao and Tibetan.
+  Arabic, Persian, Bengali, Thai and Burmese digits are right.
+
+**6. Small: a large village with names of four words takes minutes.**
+- Input: the demo's village `big-20000`, with no parcels in the subsidy register. Give each farm a name
+  such as "María Guadalupe Hernández García", the same in both lists, from 20 first names and 20
+  surnames.
+- Right: under a minute. README.md gives about 17 s for 20,000 farms, and three times that without
+  parcels, and sets no condition on names.
+- Seen: 206 s, where the demo's own names took 43 s. `big-5000` took 14.5 s, against README.md's 3 to 6.
+
+### For the owner to decide
+Each of these was seen, with no warning and an exit code of 0.
+- **Overlap is only checked for a whole region.** If the subsidy register puts `KO` before each parcel
+  in five of Coast's ten villages, they lose nearly all their links, and Coast reads 3,110, not 2,017.
+- **A register that lists each farm twice, under two ids,** as for two years' claims, doubles the
+  estimate. The demo read 11,921.
+- **A placeholder name is taken as a name.** With "Name withheld" for every holder of `big-5000`, and no
+  parcels in one register, "On neither" fell from 479 to 1, with a standard error of 1. All the links
+  were weak. It also took 1.2 GB, not 30 MB, and that grows with the square of the village.
+- **The report says "There are none" of doubtful links while the sheet has rows.** With 20 tenants who
+  each claim one of an owner's four parcels, 30 farms read 86. Only `review` shows those pairs.
+- **The printed sample is accepted as a frame.** `sample` piped into `estimate` reads 2,984 with a
+  standard error of 25, where the frame gives 5,834.
+- **A second header is only refused if its cells match exactly.** README.md just says that it's refused.
+  `Region,Village` is drawn as a village. If `name,region,village` follows `region,village,name`, the
+  rows below it are read by the wrong columns, so `sample` draws their regions as villages.
+- **A new sheet drops the clerks' own columns,** such as notes, though it's meant to replace their file.
+  And in a file that's edited by hand, a ditto mark `"` as the note of two rows hides the second row's
+  decision, since that's valid CSV: bug 1's two decisions gave 5,838, not 5,843.
+- **A formula after a separator and a space gets no mark.** The parcels `1` and `=1+1` are printed as
+  `1; =1+1`, unquoted, though `a;=1` and ` =1` are each marked. It could run in a spreadsheet that
+  splits at semicolons and trims spaces. No spreadsheet was tried.
+- **With few villages, the standard error promises too much.** With `--per-region 2`, the demo's true
+  total was within two standard errors in 84% of 200 draws. With 10, it was in 94%.

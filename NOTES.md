@@ -1,11 +1,7 @@
 # Notes
 
 ## Open questions about the spec
-- May `--round` show fewer farms than were seen? The ticket asks for the nearest multiple, but the spec
-  says that no estimate falls below the farms seen (rule 4), and the ticket doesn't lift that. So where
-  the nearest multiple is below them, and only there, a figure for all farms goes up to the next one.
-  With `--round 100`, 140 farms of which 126 were seen read 200, not 100. An N that's large for a
-  region overstates it: with `--round 1000`, the same farms read 1,000, not 0.
+None.
 
 ## Rules that must always hold
 1. The same villages and the same seed always give the same sample.
@@ -13,7 +9,8 @@
    never counts as complete.
 3. Each holding is linked at most once, whatever is decided.
 4. No region's "All farms" is below its distinct farms seen, including those beside an unreadable
-   holding. That holds when it's rounded too.
+   holding. `--round` never shows fewer farms than were seen: where the nearest multiple is below
+   them, and only there, a figure for all farms goes up to the next one.
 5. Too little overlap produces a warning in place of an estimate.
 6. No estimate is shown without the assumption that the lists are independent.
 7. Every decision is followed, warned of or refused.

@@ -595,3 +595,87 @@ test "a step that's larger than every region loses no estimate, and changes no w
     expect rows_for("North", rounded.stdout)[1].starts_with("North 0 0 1,000,000 ")
   })
 }
+
+test "two clerks' files are both followed" {
+  with_tool(() => {
+    write_file("a.csv", "{decisions_header}N2,L4,S4,different\n")
+    write_file("b.csv", "{decisions_header}S1,L4,S4,different\n")
+    run = run_command("{estimate_command} --decisions a.csv --decisions b.csv")
+    expect run.exit_code == 0 and run.stderr == ""
+    expect rows_for("North", run.stdout)[2] == "North 0 1"
+    expect rows_for("South", run.stdout)[2] == "South 0 1"
+  })
+}
+
+// Writes these files, and gives each to the command as one of decisions.
+fn run_with_files(command: Str, files: [(Text, Text)]) -> CommandResult {
+  for (name, text) in files { write_file(name, text) }
+  run_command(command + files.map(((name, _)) => " --decisions {name}").join(""))
+}
+
+const good_file = "{decisions_header}N2,L2,S2,same\n"
+
+test "a missing file is refused by name, even before a good one" {
+  with_settings([], () => {
+    command = "{each(estimate_command, review_command)} --decisions east.csv"
+    run = run_with_files(command, [("west.csv", good_file)])
+    expect run.exit_code == 2 and run.stdout == "" and run.stderr.contains("east.csv")
+  })
+}
+
+test "a file that's bad by itself is refused by name, wherever it stands" {
+  (text, message) = each(
+    ("{decisions_header}N1,L1,S1,maybe\n", "line 2: maybe is neither same nor different"),
+    ("village,land_id,decision\nN1,L1,same\n", "it has no column subsidy_id"),
+    ("{decisions_header}N9,L1,S1,different\n", "the village N9 isn't in the frame"),
+    (
+      "{decisions_header}N1,L1,S1,same\nN1,L1,S1,different\n",
+      "in village N1, L1 and S1 are both same and different",
+    ),
+  )
+  var files: List<(Text, Text)> = [("east.csv", good_file), ("west.csv", good_file)]
+  files.insert(each(0, 1, 2), ("hill.csv", text))
+  with_settings([], () => {
+    expect run_with_files(each(estimate_command, review_command), files)
+      == CommandResult { exit_code: 2, stderr: "farms: hill.csv: {message}\n" }
+  })
+}
+
+test "decisions that clash across files are refused" {
+  (first, last, message) = each(
+    (
+      "N1,L14,S41,same\n",
+      "decision,subsidy_id,land_id,village\nDifferent,S41,L14,N1\n",
+      "L14 and S41 are both same and different",
+    ),
+    (
+      "N1,L17,S1,same\n",
+      "{decisions_header}N1,L17,S2,same\n",
+      "the land holding L17 is the same as two others",
+    ),
+  )
+  var files: List<(Text, Text)> = [("east.csv", decisions_header + first), ("hill.csv", last)]
+  if each(false, true) { files.insert(1, ("west.csv", good_file)) }
+  with_settings([], () => {
+    expect run_with_files(each(estimate_command, review_command), files) == CommandResult {
+      exit_code: 2,
+      stderr: "farms: the files of decisions clash: in village N1, {message}\n",
+    }
+  })
+}
+
+test "each file has its own header, and a file or a decision may be repeated" {
+  east = "{decisions_header}N1,L1,S1,same\nN1,L1,S2,different"
+  west = "\u{feff}clerk,decision,subsidy_id,land_id,village\r\nb,SAME,S1,L1,N1\r\n"
+    + "b,same,S2,L1,N2\r\nb,,S3,L1,N1\r\n"
+  files: List<(Text, Text)> = [
+    ("east.csv", east),
+    ("west.csv", west),
+    ("east.csv", east),
+    ("hill.csv", decisions_header),
+  ]
+  with_settings([], () => {
+    expect run_with_files(estimate_command, files)
+      == CommandResult { exit_code: 2, stderr: "farms: LAND_URL isn't set\n" }
+  })
+}

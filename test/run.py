@@ -91,6 +91,18 @@ def test_the_demo_is_rounded_for_publication():
     assert numbers(report, "Total") == [5300, 600, 5800, 186], report
 
 
+def decisions(name, *rows):
+    pathlib.Path(name).write_text("\n".join(["village,land_id,subsidy_id,decision", *rows]))
+    return "--decisions", name
+
+
+def test_the_demo_follows_two_clerks_files():
+    first = decisions("a.csv", "C01,L17,S3434149153,different")
+    second = decisions("b.csv", "P02,L27,S1052838943,different")
+    report = run("estimate", demo / "frame.csv", 10, options=first + second)
+    assert numbers(report, "Total")[2] == 5843, report
+
+
 def test_a_body_that_breaks_off_leaves_its_village_out():
     report = run("estimate", write_frame([("North", "N1"), ("North", "broken")]), 2, exit_code=1)
     assert numbers(report, "North")[:3] == [2, 2, 1], report

@@ -679,3 +679,36 @@ test "each file has its own header, and a file or a decision may be repeated" {
       == CommandResult { exit_code: 2, stderr: "farms: LAND_URL isn't set\n" }
   })
 }
+
+// A clerk's answer. N1 isn't drawn, N2 and S1 are, and the subsidy register has no holding S3.
+type Answered = Text where it is "N1" | "N2" | "S1"
+type Number = u8 where 3 <= it <= 5
+type Clerk = u8 where it < 3
+data Answer { clerk: Clerk, village: Answered, land: Number, subsidy: Number, is_same: Bool }
+type Answers = List<Answer> where it.size <= 6
+
+fn file_of(answers: [Answer]) -> Text {
+  decisions_header
+    + answers
+      .map(one => {
+        "{one.village},L{one.land},S{one.subsidy},{if one.is_same { "same" } else { "different" }}\n"
+      })
+      .join("")
+}
+
+test "however the decisions are dealt to files, they're followed, warned of or refused as in one" (
+  answers: Answers,
+  is_review: Bool,
+) {
+  command = if is_review { review_command } else { estimate_command }
+  files = List.filled_by(3, clerk => {
+    ("clerk{clerk}.csv", file_of(answers.filter(one => one.clerk == clerk)))
+  })
+
+  with_tool(() => {
+    apart = run_with_files(command, files)
+    joined = run_with_files(command, [("all.csv", file_of(answers.sorted_by(one => one.clerk)))])
+    expect apart.exit_code == joined.exit_code and apart.stdout == joined.stdout
+    if joined.exit_code != 2 { expect apart.stderr == joined.stderr }
+  })
+}

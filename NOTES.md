@@ -13,7 +13,7 @@ None.
    them, and only there, a figure for all farms goes up to the next one.
 5. Too little overlap produces a warning in place of an estimate.
 6. No estimate is shown without the assumption that the lists are independent.
-7. Every decision is followed, warned of or refused.
+7. Every decision in every file is followed, warned of or refused.
 8. An untouched sheet, fed back, gives the figures of the survey that made it.
 9. Every figure that's rounded is a multiple of `--round`.
 10. Rounding never changes which regions have an estimate, the warnings or the exit code.
@@ -72,8 +72,10 @@ None.
 - A doubt that would change no total is counted, but isn't listed.
 - A decision that's applied in a village that doesn't count is in its region's numbers under
   DECISIONS. So is one that agrees with the score. A region with none has a row of zeros.
-- A decision that wasn't applied reserves neither holding, but still counts when the file is checked
-  for contradictions.
+- A decision that wasn't applied reserves neither holding, but still counts when the files are
+  checked for contradictions.
+- Each file of decisions is checked by itself, in the order given, before they're checked together. A
+  clash between two files names the village and the ids, and not the files.
 - In the decisions, a row with a blank decision is skipped whatever its village and ids are. An id of
   spaces isn't empty. Column names are trimmed, and only those that are ignored may be repeated. A
   row with more or fewer cells than the header is refused.

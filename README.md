@@ -60,7 +60,7 @@ and parcels:
 |-|-|
 | `weak link`, `near miss` | is a doubt in a village that counts, whatever its effect |
 | `common parcel` | is any other undecided one in such a village, where neither holding is linked, and both have a parcel that neither list gives to another holding. That's often a tenant's claim |
-| `decided` | is in the file of decisions, so the new sheet can replace that file |
+| `decided` | is in a file of decisions, so the new sheet can replace those files |
 
 An answer can free a holding for another doubtful pair, so review again until no row is blank. Print
 to a new file, since the shell would empty the old one before it's read. A name or a parcel that
@@ -73,8 +73,13 @@ Ids are exact, and a row with a blank decision is skipped. Any pair of a village
 - `different` keeps it apart, and leaves both holdings free for other partners.
 - A decision whose village wasn't drawn, or whose holdings weren't both read, gets a warning and
   changes nothing. The report's section DECISIONS counts the others.
-- The file is refused for a missing column, an empty id, another word as a decision, a village that
-  isn't in the frame, a pair that's decided both ways, or a holding that's `same` with two partners.
+- A file is refused by name for a missing column, an empty id, another word as a decision, a village
+  that isn't in the frame, a pair that's decided both ways, or a holding that's `same` with two
+  partners.
+
+For several clerks' files, repeat the option, as in `--decisions a.csv --decisions b.csv`. Each file has
+its own header, and all their rows are treated as one file's. So a repeated decision counts once, and
+decisions that clash across files are refused.
 
 ## The registers' API
 Both answer `GET URL/holdings?village=CODE`, with `&cursor=NEXT` added for each later page:
@@ -129,11 +134,12 @@ Proved, for every input on which the code returns:
   is decided `same`. An undecided pair is a link from 55, and a doubt below 80. For such a pair,
   parcels that agree in full are enough for a link, parcels that don't agree at all rule one out, and
   a link with no parcels to compare is always weak.
-- **Decisions.** Every decision that's read from the file is kept under its village. A file that's
-  accepted has only the frame's villages, no pair that's decided both ways, and no holding that's
-  `same` with two partners. Linking follows the decisions that it's given: if both holdings were read,
-  a `same` pair is linked, a `different` one isn't paired, and neither is a doubt. If a holding wasn't
-  read, or the village wasn't drawn, the decision gets a warning.
+- **Decisions.** Every file is read, and every decision that's read from one is kept under its
+  village. Files that are accepted have, between them, only the frame's villages, no pair that's
+  decided both ways, and no holding that's `same` with two partners. Linking follows the decisions
+  that it's given: if both holdings were read, a `same` pair is linked, a `different` one isn't
+  paired, and neither is a doubt. If a holding wasn't read, or the village wasn't drawn, the decision
+  gets a warning.
 - **The sheet.** A region's rows repeat each of its decisions, applied or not, and no other row has
   one. `review` prints only the sheet on standard output, and exits as `estimate` would.
 - **Farms seen.** No region's "All farms" is below the distinct farms in its counted villages. A
@@ -163,8 +169,6 @@ Where the proofs stop:
 - "Distinct farms" takes the links to be right, and the claims about scores take as given how well
   two names, sizes or sets of parcels agree. A parcel that a list gives to several holdings is no
   evidence either way, so two holdings that have only such parcels are compared as if they had none.
-- They take the decisions from one file. If `--decisions` is given twice, the first file is ignored
-  without a warning (bug 1 in REVIEWS.md).
 - They end at the figures and the sheet's rows, and don't cover how those are laid out or what a
   warning's words say.
 
@@ -176,8 +180,9 @@ Only tested:
   which holdings are unreadable.
 - **Links.** Comparing names, sizes and parcels, the exact points, and ties. The scores' weights have
   only met made-up registers.
-- **Decisions.** Reading the file's rows, that a good file is accepted, that linking is given each
-  village's decisions and looks them up rightly, and the numbers under DECISIONS.
+- **Decisions.** Reading a file's rows, that good files are accepted, that several give the output of
+  one, that linking is given each village's decisions and looks them up rightly, and the numbers under
+  DECISIONS.
 - **The sheet.** That every region's rows are printed; which undecided pairs are on it; the rows' order
   and cells; the marks on formulas, though not in a real spreadsheet; the warnings of `review`; and
   that an untouched sheet, fed back, gives the same figures.

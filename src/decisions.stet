@@ -7,8 +7,8 @@ pub type Verdict = same | different
 // A holding of each register. An id only has meaning within its village and register.
 pub data Ids { land: Text, subsidy: Text }
 
-// One row of the file.
-data Decision { village: Text, ids: Ids, verdict: Verdict }
+// One row of a file.
+pub data Decision { village: Text, ids: Ids, verdict: Verdict }
 
 pub type Refusal =
   | missing_column(name: Text)
@@ -107,16 +107,25 @@ fn Decisions.add(edit self, decision: Decision) {
 // Each village's decisions, by its code.
 pub type ByVillage = Map<Text, Decisions>
 
-// Reads CSV with the columns village, land_id, subsidy_id and decision.
-pub fn parse(text: Str, regions: [Region]) -> ByVillage { by_village(rows(text), regions) }
+// Reads CSV with the columns village, land_id, subsidy_id and decision. It refuses a file that's
+// bad by itself, so all that can go wrong when files are put together is a clash between them.
+pub fn parse(text: Str, regions: [Region]) -> List<Decision> {
+  claim if succeeds { result == rows(text) }
 
-fn by_village(decided: [Decision], regions: [Region]) -> ByVillage {
+  decided = rows(text)
+  _ = by_village(decided, regions)
+  decided
+}
+
+pub spec fn is_kept(decision: Decision, villages: ByVillage) -> Bool {
+  villages.get(decision.village) is some(found)
+    and found.verdicts.get(decision.ids) == decision.verdict
+}
+
+pub fn by_village(decided: [Decision], regions: [Region]) -> ByVillage {
   // The result has every decision, and no other.
   claim if succeeds {
-    every decision in decided {
-      result.get(decision.village) is some(found)
-        and found.verdicts.get(decision.ids) == decision.verdict
-    }
+    every decision in decided { is_kept(decision, result) }
   }
 
   claim if succeeds {
@@ -133,11 +142,7 @@ fn by_village(decided: [Decision], regions: [Region]) -> ByVillage {
   codes = Set.of(regions.flat_map(region => region.villages))
   var villages = ByVillage()
   for at, decision in decided {
-    invariant every earlier in decided[..at] {
-      villages.get(earlier.village) is some(found)
-        and found.verdicts.get(earlier.ids) == earlier.verdict
-    }
-
+    invariant every earlier in decided[..at] { is_kept(earlier, villages) }
     invariant every village, found in villages {
       codes.has(village)
         and every ids, verdict in found.verdicts { decided.has(Decision { village, ids, verdict }) }

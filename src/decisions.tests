@@ -4,7 +4,7 @@ const header = "village,land_id,subsidy_id,decision\n"
 fn kept(text: Str) -> List<Text> {
   regions = frame.parse("region,village\nNorth,N1\nNorth,N2\nSouth,W1\n")
   var lines = List<Text>()
-  for village, found in parse(text, regions) {
+  for village, found in by_village(parse(text, regions), regions) {
     for ids, verdict in found.verdicts {
       lines.push("{village}:{ids.land}:{ids.subsidy}:{verdict.name}")
     }

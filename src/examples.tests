@@ -34,7 +34,8 @@ pub fn cut_short(holdings: [Holding]) -> Fetched { :incomplete("it timed out", c
 // One village's decisions, from rows such as "L1,S1,same".
 pub fn answers(rows: [Str]) -> Decisions {
   text = "village,land_id,subsidy_id,decision\n" + rows.map(row => "V,{row}\n").join("")
-  decisions.parse(text, [Region { name: "North", villages: ["V"] }]).get("V") else Decisions()
+  regions = [Region { name: "North", villages: ["V"] }]
+  decisions.by_village(decisions.parse(text, regions), regions).get("V") else Decisions()
 }
 
 pub fn village_of(code: Str, land: [Holding], subsidy: [Holding]) -> Village {

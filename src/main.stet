@@ -8,7 +8,7 @@ import csv
 import io
 import printf
 import tasks
-import ./decisions { ByVillage, Decisions }
+import ./decisions { ByVillage, Decision, Decisions }
 import ./frame { Region }
 import ./register { Register }
 import ./report
@@ -34,7 +34,7 @@ data Draw {
 }
 
 data Clerks {
-  decisions: cli.File?,  // a CSV file that says which pairs are the same, and which are different
+  decisions: List<cli.File>,  // a CSV file that says which pairs are the same, and which aren't
 }
 
 data Layout {
@@ -56,7 +56,36 @@ fn read_frame(file: cli.File) -> List<Region> {
 }
 
 fn read_decisions(clerks: Clerks, regions: [Region]) -> ByVillage? {
-  file = try clerks.decisions
+  // No decision of any file is lost.
+  claim if succeeds {
+    every file in clerks.decisions {
+      any read_clerks_file(given, _) returned rows {
+        identical(given, file)
+          and result is some(answers)
+          and every one in rows { decisions.is_kept(one, answers) }
+      }
+    }
+  }
+
+  if clerks.decisions.is_empty() { return none }
+
+  var decided = List<Decision>()
+  for at, file in clerks.decisions {
+    invariant every earlier in clerks.decisions[..at] {
+      any read_clerks_file(given, _) returned rows {
+        identical(given, earlier) and every one in rows { decided.has(one) }
+      }
+    }
+
+    decided.append(read_clerks_file(file, regions))
+  }
+
+  decisions.by_village(decided, regions) catch e {
+    fail Failure.bad_input("the files of decisions clash: {e}")
+  }
+}
+
+fn read_clerks_file(file: cli.File, regions: [Region]) -> List<Decision> {
   text = io.read_text(file.path()) catch e { fail Failure.bad_input("{e}") }
   decisions.parse(text, regions) catch e { fail Failure.bad_input("{file}: {e}") }
 }

@@ -70,6 +70,20 @@ pub fn weak_link(code: Str) -> Village { pair(code, [], 2.5) }
 pub fn weaker_link(code: Str) -> Village { pair(code, [], 2.0) }
 pub fn near_miss(code: Str) -> Village { pair(code, ["8", "9"], 2.5) }
 
+// A village with 10 sure links, and tenants who each claim one of another owner's four parcels.
+pub fn with_tenants(code: Str, tenants: Int) -> Village {
+  owners = List.filled_by(tenants, i => Holding {
+    id: "O{i}",
+    holder: "Ivo Marić",
+    parcels: List.filled_by(4, part => "{i}/{part}"),
+  })
+
+  claims =
+    List.filled_by(tenants, i => Holding { id: "T{i}", holder: "Vera Koleva", parcels: ["{i}/1"] })
+
+  village_of(code, farms("L", 0, 10) + owners, farms("S", 0, 10) + claims)
+}
+
 // All of Unicode's category Cf.
 pub fn format_chars() -> List<Char> {
   ranges = unicode.category_ranges("Cf") else panic("Cf is a category")

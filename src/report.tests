@@ -1,5 +1,6 @@
 import ./examples {
   answers, complete, cut_short, farms, half_read, near_miss, rows_for, village, weak_link,
+  with_tenants,
 }
 
 fn north() -> Survey {
@@ -406,4 +407,49 @@ test "in any mix of regions, rounding changes its own figures and nothing else" 
       .join("\n")
       .replace("\nFigures are rounded separately, so they may not add up.", "")
     == expected
+}
+
+test "pairs with a parcel in common are counted in place of saying that nothing is doubtful" {
+  regions = [Survey { region: "North", all_villages: 1, drawn: [with_tenants("A", 20)] }]
+  expected = """
+    DOUBTFUL LINKS
+    Unlinked pairs with a parcel in common: 20. The command review lists them.
+
+    {assumptions}
+    """
+  text = render("2027", regions)
+  expect rows_for("Total", text) == ["Total 50 36 86 16"] and text.ends_with(expected)
+  expect warnings(regions).is_empty()
+}
+
+test "the pairs of all regions are counted after the table of doubts, and never rounded" {
+  drawn = List.filled_by(50, i => with_tenants("V{i}", 20))
+  regions = [
+    Survey { region: "East", all_villages: 50, drawn },
+    doubtful_north(),
+    Survey { region: "South", all_villages: 1, drawn: [with_tenants("A", 3)] },
+  ]
+  (step, last_cell) = each((1, "1,809"), (100, "1,800"))
+  expect render("2027", regions, step: step).contains(
+    " {last_cell}\nUnlinked pairs with a parcel in common: 1,003. The command review lists them.\n"
+      + "\nTHOSE THAT WOULD"
+  )
+}
+
+test "a pair with a parcel in common isn't counted if its land or its subsidy holding is linked" {
+  whole = Holding { id: "W", holder: "Ivo Marić", parcels: ["a", "b", "c", "d"] }
+  part = Holding { id: "P", holder: "Vera Koleva", hectares: 1.0, parcels: ["a"] }
+  (land_partner, subsidy_partner) = (each(false, true), each(false, true))
+
+  var land: List<Holding> = [whole], subsidy: List<Holding> = [part]
+  if land_partner { subsidy.push(Holding { ..whole, parcels: ["b", "c", "d"] }) }
+  if subsidy_partner { land.push(Holding { ..part, parcels: [] }) }
+
+  drawn = [examples.village_of("A", land, subsidy)]
+  expect rows_for("Unlinked", render("2027", [Survey { region: "North", all_villages: 1, drawn }]))
+    == if land_partner or subsidy_partner {
+      []
+    } else {
+      ["Unlinked pairs with a parcel in common: 1. The command review lists them."]
+    }
 }

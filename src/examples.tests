@@ -84,6 +84,22 @@ pub fn with_tenants(code: Str, tenants: Int) -> Village {
   village_of(code, farms("L", 0, 10) + owners, farms("S", 0, 10) + claims)
 }
 
+// A holding to generate. There are few names, sizes and parcels, so that holdings often compete.
+pub type Holder = ana | anna | boris
+pub type Acreage = u8 where 2 <= it <= 5
+pub type Parcel = u8 where it < 8
+pub type Parcels = List<Parcel> where it.size <= 3
+pub data Sketch { holder: Holder, hectares: Acreage, parcels: Parcels }
+
+pub fn sketched(id_prefix: Str, sketches: [Sketch]) -> List<Holding> {
+  List.filled_by(sketches.size, i => Holding {
+    id: "{id_prefix}{i}",
+    holder: sketches[i].holder.name,
+    hectares: F64(sketches[i].hectares),
+    parcels: sketches[i].parcels.map(parcel => "p{parcel}"),
+  })
+}
+
 // All of Unicode's category Cf.
 pub fn format_chars() -> List<Char> {
   ranges = unicode.category_ranges("Cf") else panic("Cf is a category")

@@ -1,7 +1,9 @@
+import csv
 import ./examples {
-  answers, complete, cut_short, farms, half_read, near_miss, rows_for, village, weak_link,
-  with_tenants,
+  Sketch, answers, complete, cut_short, farms, half_read, near_miss, rows_for, sketched, village,
+  weak_link, with_tenants,
 }
+import ./sheet
 
 fn north() -> Survey {
   Survey {
@@ -452,4 +454,52 @@ test "a pair with a parcel in common isn't counted if its land or its subsidy ho
     } else {
       ["Unlinked pairs with a parcel in common: 1. The command review lists them."]
     }
+}
+
+type FewHoldings = List<Sketch> where 1 <= it.size <= 3
+type Answer = undecided | same | different
+data Drawn { land: FewHoldings, subsidy: FewHoldings, on_first_pair: Answer, is_cut_short: Bool }
+type FewVillages = List<Drawn> where it.size <= 3
+
+fn Drawn.village(self, code: Str) -> survey.Village {
+  // Sketches seldom have just a small part in common, so the first owner also lets to every
+  // claimant.
+  var land = sketched("L", @land), subsidy = sketched("S", @subsidy)
+  land[0].parcels.append(List.filled_by(3, i => "let {i}"))
+  for i in 0..subsidy.size { subsidy[i].parcels.push("let {i}") }
+
+  finding = survey.examine(
+    complete(land),
+    if @is_cut_short { cut_short(subsidy) } else { complete(subsidy) },
+    answers(["L0,S0,{if @on_first_pair is :undecided { "" } else { @on_first_pair.name }}"]),
+  )
+
+  survey.Village { code, finding }
+}
+
+test "the report accounts for each row of the sheet that a clerk would have to fill in" (
+  east: FewVillages,
+  west: FewVillages,
+) {
+  regions = [("East", east), ("West", west)].map(((region, villages)) => {
+    drawn = List.filled_by(villages.size, i => villages[i].village("{region}{i}"))
+    Survey { region, all_villages: 3, drawn }
+  })
+
+  open = csv.rows(sheet.render(regions), ',')[1..].filter(row => row[4].is_empty())
+  text = render("2027", regions, max_doubts: 0)
+  section = text.cut_text("DOUBTFUL LINKS").1 else panic("every report has that section")
+  expect section.contains("There are none.") == open.is_empty()
+
+  for region in regions {
+    statuses = open.filter(row => row[0] == region.region).map(row => row[5])
+    counts = ["weak link", "near miss"].map(status => statuses.count(other => other == status))
+    shown = rows_for(region.region, section).map(row => row.replace("no estimate", "none"))
+    expect shown.map(row => [1, 3].map(cell => row.words().get(cell)?.to_int() else -1))
+      == if counts.sum() == 0 { [] } else { [counts] }
+  }
+
+  in_common = open.count(row => row[5] == "common parcel")
+  line = "Unlinked pairs with a parcel in common: {in_common}. The command review lists them."
+  expect rows_for("Unlinked", section) == if in_common == 0 { [] } else { [line] }
 }

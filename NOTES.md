@@ -70,6 +70,8 @@ None.
   estimate. A figure that went up to cover the farms seen isn't marked.
 - The standard error is "unknown" if one village stands for several, and then so is the total's.
 - A doubt that would change no total is counted, but isn't listed.
+- The line on unlinked pairs with a parcel in common ends the section DOUBTFUL LINKS, so it comes before
+  the list of doubts, which has its own heading. With no table, the heading doesn't give the scores.
 - A decision that's applied in a village that doesn't count is in its region's numbers under
   DECISIONS. So is one that agrees with the score. A region with none has a row of zeros.
 - A decision that wasn't applied reserves neither holding, but still counts when the files are

@@ -62,6 +62,11 @@ and parcels:
 | `common parcel` | is any other undecided one in such a village, where neither holding is linked, and both have a parcel that neither list gives to another holding. That's often a tenant's claim |
 | `decided` | is in a file of decisions, so the new sheet can replace those files |
 
+When the sheet would have `common parcel` rows, the report's section DOUBTFUL LINKS ends with their
+number in all regions. That isn't a warning:
+
+    Unlinked pairs with a parcel in common: 20. The command review lists them.
+
 An answer can free a holding for another doubtful pair, so review again until no row is blank. Print
 to a new file, since the shell would empty the old one before it's read. A name or a parcel that
 could run as a formula gets a `'`. Ids and village codes get none, so **import the sheet's columns as
@@ -191,5 +196,6 @@ Only tested:
 - **Rounding.** That each cell follows the rule for rounding, from the right figure and with the N that
   was asked for; that the rest of the report is unchanged, including which regions show an estimate;
   and that without `--round` the report is as it was.
-- **The report.** That it prints and adds up the right figures, and lists as many doubts as were asked
-  for, each with the right village, holdings and size of effect.
+- **The report.** That it prints and adds up the right figures, that it counts the sheet's
+  `common parcel` rows, and that it lists as many doubts as were asked for, each with the right
+  village, holdings and size of effect.

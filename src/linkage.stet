@@ -40,6 +40,7 @@ pub type Linkage {
   pub readonly subsidy: List<Holding>,
   pub readonly pairs: List<Pair>,
   pub readonly decided: List<Decided>,
+  pub readonly with_common_parcel: Set<(Size, Size)>,  // whether or not they're paired
 }
   claim every pair in @pairs { pair.land < @land.size and pair.subsidy < @subsidy.size }
 
@@ -94,7 +95,8 @@ pub fn link(
   subsidy = subsidy_list.sorted_by(holding => holding.id[..])
 
   decided = locate(answers, land, subsidy)
-  var ranked = offers(land, subsidy, answers, decided)
+  (owners, claimants) = (evidence.profiles(land), evidence.profiles(subsidy))
+  var ranked = offers(land, subsidy, owners, claimants, answers, decided)
   ranked.sort_by_int(pair => -pair.rank())
   pairs = one_to_one(ranked)
 
@@ -112,25 +114,29 @@ pub fn link(
 
   proof pigeonhole_in_range(pairs, pair => pair.land, 0, land.size)
   proof pigeonhole_in_range(pairs, pair => pair.subsidy, 0, subsidy.size)
-  Linkage { pairs, land, subsidy, decided }
+  with_common_parcel = evidence.with_common_parcel(owners, claimants)
+  Linkage { pairs, land, subsidy, decided, with_common_parcel }
 }
 
 // The pairs that are said to be the same, and the undecided ones that score 40 or more.
 fn offers(
   land: [Holding],
   subsidy: [Holding],
+  owners: [Profile],
+  claimants: [Profile],
   answers: Decisions,
   decided: [Decided],
 ) -> List<Pair> {
+  proved require owners.size == land.size and claimants.size == subsidy.size
   proved require records(decided, answers, land, subsidy)
 
   claim every pair in result {
-    has_own_evidence(pair, evidence.profiles(land), evidence.profiles(subsidy))
+    has_own_evidence(pair, owners, claimants)
       and follows(pair, answers.about(land[pair.land].id, subsidy[pair.subsidy].id))
   }
 
-  claim every i, owner in evidence.profiles(land) {
-    every j, claimant in evidence.profiles(subsidy) {
+  claim every i, owner in owners {
+    every j, claimant in claimants {
       if evidence.compare(owner, claimant) is some(offer)
           and answers.about(land[i].id, subsidy[j].id) is none {
         result.has(Pair { land: i, subsidy: j, evidence: offer })
@@ -146,7 +152,6 @@ fn offers(
     }
   }
 
-  (owners, claimants) = (evidence.profiles(land), evidence.profiles(subsidy))
   var pairs = candidates(owners, claimants)
   pairs.retain(pair => answers.about(land[pair.land].id, subsidy[pair.subsidy].id) is none)
   pairs + confirmed(decided, owners, claimants)

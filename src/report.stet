@@ -9,6 +9,7 @@ import ./holding { Holding }
 import ./linkage { Decided }
 import ./precision
 import ./rounding { Step }
+import ./sheet
 import ./survey { Survey }
 
 // A register may answer a code that it doesn't know with an empty list. Beside a list this long,
@@ -332,9 +333,20 @@ fn doubt_section(surveys: [Survey], step: Step) -> Text {
     ])
   }
 
-  if rows.size == 1 { return "DOUBTFUL LINKS\nThere are none.\n" }
+  last_line = common_parcel_line(surveys)
+  if rows.size == 1 {
+    return "DOUBTFUL LINKS\n" + (last_line else "There are none.\n")
+  }
+
   "DOUBTFUL LINKS (a score of {link_score} makes a link, and {sure_score} a sure one)\n"
     + number_table(rows)
+    + (last_line else "")
+}
+
+fn common_parcel_line(surveys: [Survey]) -> Text? {
+  pairs = sheet.common_parcel_rows(surveys)
+  if pairs == 0 { return none }
+  "Unlinked pairs with a parcel in common: {pairs.with_commas()}. The command review lists them.\n"
 }
 
 fn total_with(region: Survey, more_links: Int, step: Step) -> Text {

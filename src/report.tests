@@ -3,7 +3,6 @@ import ./examples {
   Sketch, answers, complete, cut_short, farms, half_read, near_miss, rows_for, sketched, village,
   weak_link, with_tenants,
 }
-import ./sheet
 
 fn north() -> Survey {
   Survey {

@@ -35,6 +35,14 @@ pub fn render(surveys: [Survey]) -> Text {
   writer.take_text()
 }
 
+// Counts them without making the rows, whose scores are slow to work out.
+pub fn common_parcel_rows(surveys: [Survey]) -> Int {
+  surveys.sum(region => region.drawn.sum(village => {
+    :counted(found) = village.finding else return 0
+    open_pairs(found).count((_, status) => status is :common_parcel)
+  }))
+}
+
 fn region_rows(region: Survey) -> List<Row> {
   // Every decision is repeated, applied or not, and no other row has one.
   claim every village in region.drawn {
@@ -108,7 +116,7 @@ fn village_rows(village: Village) -> List<Row> {
   })
 
   if village.finding is not :counted(_) { return rows }
-  for (i, j), status in open_pairs(found, evidence.with_common_parcel(owners, claimants)) {
+  for (i, j), status in open_pairs(found) {
     (land, subsidy) = (found.land[i], found.subsidy[j])
     ids = Ids { land: land.id, subsidy: subsidy.id }
     score = evidence.in_full(owners[i], claimants[j]).score()
@@ -119,7 +127,7 @@ fn village_rows(village: Village) -> List<Row> {
 }
 
 // The undecided pairs that a clerk should look at, by their holdings' positions.
-fn open_pairs(found: Linkage, with_common_parcel: Set<(Size, Size)>) -> Map<(Size, Size), Status> {
+fn open_pairs(found: Linkage) -> Map<(Size, Size), Status> {
   claim every _, status in result { status is not :decided(_) }
 
   links = found.pairs.filter(pair => pair.is_link())
@@ -128,7 +136,7 @@ fn open_pairs(found: Linkage, with_common_parcel: Set<(Size, Size)>) -> Map<(Siz
   decided = Set.of(found.decided.filter_map(one => (try one.land, try one.subsidy)))
 
   var open = Map<(Size, Size), Status>()
-  for (i, j) in with_common_parcel {
+  for (i, j) in found.with_common_parcel {
     if linked_land.has(i) or linked_subsidy.has(j) or decided.has((i, j)) { continue }
     open[(i, j)] = :common_parcel
   }

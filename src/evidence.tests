@@ -1,4 +1,4 @@
-import ./examples { format_chars }
+import ./examples { all_farms, format_chars, region_with }
 
 fn farm(holder: Str, hectares: Hectares?, parcels: [Text]) -> Holding {
   Holding { id: "1", holder: Text(holder), hectares, parcels: copy parcels }
@@ -76,6 +76,12 @@ test "a parcel's letters and numbers may be written together or apart" {
 test "a raised number or a fraction isn't part of the number before it" {
   expect parcel_key("12²") == parcel_key("12/2") and parcel_key("12²") != parcel_key("122")
   expect parcel_key("12½") == parcel_key("12 1/2") and parcel_key("12½") != parcel_key("121/2")
+}
+
+test "parcels in Khmer digits are told apart by their numbers" {
+  owner = farm("Ana Horvat", 2.0, ["១២/៣"])
+  expect all_farms(region_with([owner], [farm("Ivo Babic", 5.0, ["១/២៣"])])) == 92
+  expect all_farms(region_with([owner], [farm("Ana Horvat", 2.0, [each("០១២/៣", "12/3")])])) == 84
 }
 
 test "a zero-width space makes no other parcel or name" {

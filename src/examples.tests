@@ -6,7 +6,7 @@ import ./frame { Region }
 import ./holding { Holding }
 import ./listing { Page, Reading }
 import ./register { Fetched }
-import ./survey { Village }
+import ./survey { Survey, Village }
 
 // The farms with these numbers, as a register lists them. Each has a parcel of its own.
 pub fn farms(id_prefix: Str, from: Int, to: Int) -> List<Holding> {
@@ -69,6 +69,18 @@ fn pair(code: Str, subsidy_parcels: [Text], subsidy_hectares: F64) -> Village {
 pub fn weak_link(code: Str) -> Village { pair(code, [], 2.5) }
 pub fn weaker_link(code: Str) -> Village { pair(code, [], 2.0) }
 pub fn near_miss(code: Str) -> Village { pair(code, ["8", "9"], 2.5) }
+
+// A region's only village. Beside these holdings, it has 10 sure links, and 20 unrelated holdings
+// on each list.
+pub fn region_with(land: [Holding], subsidy: [Holding], rows: [Str] = []) -> Survey {
+  (owners, claimants) = (farms("A", 0, 30) + land, farms("B", 20, 50) + subsidy)
+  finding = survey.examine(complete(owners), complete(claimants), answers(rows))
+  Survey { region: "North", all_villages: 1, drawn: [Village { code: "V", finding }] }
+}
+
+pub fn all_farms(region: Survey) -> Int? {
+  if region.outcome() is :estimated(found) { found.total() } else { none }
+}
 
 // A village with 10 sure links, and tenants who each claim one of another owner's four parcels.
 pub fn with_tenants(code: Str, tenants: Int) -> Village {

@@ -17,6 +17,8 @@ import registers
 
 
 class Registers(registers.Registers):
+    digits = None  # a table that writes parcels in another script
+
     def reply(self, body):
         if self.path.startswith("/subsidy/holdings?village=let"):
             # A fifth of the claims are tenants', for a part of the holding.
@@ -24,6 +26,12 @@ class Registers(registers.Registers):
             for claim in page["holdings"][::5]:
                 if claim["parcels"]:
                     claim.update(holder="A Tenant", hectares=0.1, parcels=claim["parcels"][:1])
+            body = json.dumps(page).encode()
+
+        if self.digits:
+            page = json.loads(body)
+            for holding in page["holdings"]:
+                holding["parcels"] = [parcel.translate(self.digits) for parcel in holding["parcels"]]
             body = json.dumps(page).encode()
 
         if self.path != "/subsidy/holdings?village=broken":
@@ -89,6 +97,17 @@ def test_the_links_and_the_total_are_close_to_the_truth():
 def test_the_demo_is_rounded_for_publication():
     report = run("estimate", demo / "frame.csv", 10, options=("--round", "100"))
     assert numbers(report, "Total") == [5300, 600, 5800, 186], report
+
+
+def test_the_demo_in_gujarati_digits_has_the_same_figures():
+    usual = run("estimate", demo / "frame.csv", 10)
+    Registers.digits = str.maketrans("0123456789", "૦૧૨૩૪૫૬૭૮૯")
+    report = run("estimate", demo / "frame.csv", 10)
+    Registers.digits = None
+
+    assert numbers(report, "Total")[2] == 5834, report
+    assert report.split("THOSE THAT")[0] == usual.split("THOSE THAT")[0], report
+    assert "/૧" in report, report  # The doubts show their parcels as they were sent.
 
 
 def decisions(name, *rows):

@@ -1,4 +1,4 @@
-import ./examples { all_farms, format_chars, region_with }
+import ./examples { all_farms, chars_of, format_chars, region_with }
 
 fn farm(holder: Str, hectares: Hectares?, parcels: [Text]) -> Holding {
   Holding { id: "1", holder: Text(holder), hectares, parcels: copy parcels }
@@ -182,4 +182,27 @@ test "however they're written, two parcels are one just if they have the same le
   expect key == parcel_key(one.map(written => written.part.plain).join("-"))
   expect (key == parcel_key(spelled(other)))
     == (one.map(written => written.part) == other.map(written => written.part))
+}
+
+// Writes each digit in the next of these scripts. Unicode gives a script's ten digits in a row.
+fn in_scripts(text: Str, scripts: [[Char]]) -> Text {
+  chars = text.char_list()
+  Text.from_chars(List.filled_by(chars.size, at => {
+    chars[at].to_digit(10).map(value => scripts[at % scripts.size][value]) else chars[at]
+  }))
+}
+
+test "the script of a parcel's digits never changes which parcel it is" (
+  drawn: Spelling,
+  any_text: Text,
+) {
+  digits = chars_of("Nd")
+  scripts = digits.chunks(10).list()
+  expect scripts.size >= 77
+
+  for parcel in [spelled(drawn), any_text, "0123456789/00 0A 12²"] {
+    key = parcel_key(parcel)
+    expect parcel_key(in_scripts(parcel, scripts.reversed())) == key
+    for script in scripts { expect parcel_key(in_scripts(parcel, [script])) == key }
+  }
 }

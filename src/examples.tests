@@ -112,18 +112,20 @@ pub fn sketched(id_prefix: Str, sketches: [Sketch]) -> List<Holding> {
   })
 }
 
-// All of Unicode's category Cf.
-pub fn format_chars() -> List<Char> {
-  ranges = unicode.category_ranges("Cf") else panic("Cf is a category")
+// All of a Unicode category, in order.
+pub fn chars_of(category: Str) -> List<Char> {
+  ranges = unicode.category_ranges(category) else panic("it's a category")
   var chars = List<Char>()
   for at in 0..ranges.size by 2 {
     for code in ranges[at]..=ranges[at + 1] {
-      chars.push(Char.of(u32(code)) else panic("Cf has no surrogates"))
+      chars.push(Char.of(u32(code)) else panic("the category has no surrogates"))
     }
   }
 
   chars
 }
+
+pub fn format_chars() -> List<Char> { chars_of("Cf") }
 
 // The lines of a report that are about this region, with one space between their cells.
 pub fn rows_for(region: Str, printed: Str) -> List<Text> {

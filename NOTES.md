@@ -17,6 +17,7 @@ None.
 8. An untouched sheet, fed back, gives the figures of the survey that made it.
 9. Every figure that's rounded is a multiple of `--round`.
 10. Rounding never changes which regions have an estimate, the warnings or the exit code.
+11. The script of a parcel's digits never changes a link.
 
 ## Other rules
 - Both registers speak the paged JSON API that README.md sets out.
@@ -54,6 +55,8 @@ None.
 - Holdings are only linked within a village. Two entries of one register are always two farms.
 - Names and parcels are compared without case, accents or punctuation, and parcels without leading
   zeros. Two numbers stay apart, so 12a is 12/a, but 1/23 isn't 12/3, and 12² isn't 122.
+- In a parcel, every Unicode decimal digit counts as its value, so ០១២/៣ is 12/3, and one number may mix
+  scripts. In a name, the digits of most scripts are compared as letters are.
 - Format characters are ignored anywhere in a name or a parcel, and don't part two words or numbers.
   A doubt still shows the name and parcels as they were sent.
 - Names may differ in word order and in which words are closed up, and by initials and typos at some

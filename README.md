@@ -106,7 +106,7 @@ still counts, and no figure changes.
 - **Links.** Two holdings of a village score up to 55 points for parcels, 30 for the name and 15 for
   the size. The best pairs are taken first. A score of 55 makes a link, which is weak below 80, and
   40 to 54 is a near miss. Without parcels, namesakes get linked and the estimate runs low, so such
-  links are always weak.
+  links are always weak. A parcel's digits may be in any script, and are shown as they were sent.
 - **Initials.** An initial matches a longer word that begins with it, unless either is in both names.
   So "M. Marić" isn't linked to "M. Mlakar". That rule has a limit: it only sees words that are
   spelled the same, and can't tell a first name from a surname. "M. Marić" can still be a near miss
@@ -183,8 +183,8 @@ Only tested:
 - **The sample.** That the draw follows its recipe, and is fair.
 - **The calls.** Their addresses, tokens, retries and limits, against failing and flaky servers, and
   which holdings are unreadable.
-- **Links.** Comparing names, sizes and parcels, the exact points, and ties. The scores' weights have
-  only met made-up registers.
+- **Links.** Comparing names, sizes and parcels, in every script of digits; the exact points; and ties.
+  The scores' weights have only met made-up registers.
 - **Decisions.** Reading a file's rows, that good files are accepted, that several give the output of
   one, that linking is given each village's decisions and looks them up rightly, and the numbers under
   DECISIONS.

@@ -70,8 +70,10 @@ fn parcel_keys(holding: Holding) -> Set<Text> {
 // "AB-012/3" and "ab12.3" are one parcel, but "12/3" and "1/23" aren't, so a gap only matters
 // between two numbers.
 fn parcel_key(written: Str) -> Text {
+  text = with_ascii_digits(names.visible(written))
+
   // Without a space, "12²" would be made plain as 122.
-  spaced = runs(names.visible(written), c => unicode.category(c) is :other_number).join(" ")
+  spaced = runs(text, c => unicode.category(c) is :other_number).join(" ")
 
   var key = ""
   for word in names.plain_words(spaced) {
@@ -82,6 +84,13 @@ fn parcel_key(written: Str) -> Text {
   }
 
   key
+}
+
+fn with_ascii_digits(text: Str) -> Text {
+  if text.is_ascii() { return text }
+  Text.from_chars(text.char_list().map(c => {
+    if unicode.digit_value(c) is some(value) { Char('0' + u8(value)) } else { c }
+  }))
 }
 
 // Cuts text wherever the test's answer changes.

@@ -73,6 +73,14 @@ test "a parcel's letters and numbers may be written together or apart" {
   expect score(farm("Ana Petrova", 4.0, [one]), farm("Ana Petrova", 4.0, [other])) == 100
 }
 
+test "punctuation between a 0 and a letter makes no other parcel" {
+  (one, other) = each(("12/0A", "12/0/A"), ("0A 12", "0 A 12"))
+  expect all_farms(
+    region_with([farm("Ana Horvat", 2.0, [one])], [farm("Ana Horvat", 2.0, [other])])
+  ) == 84
+  expect parcel_key("0A") == parcel_key("A") and parcel_key("12/0") != parcel_key("12")
+}
+
 test "a raised number or a fraction isn't part of the number before it" {
   expect parcel_key("12²") == parcel_key("12/2") and parcel_key("12²") != parcel_key("122")
   expect parcel_key("12½") == parcel_key("12 1/2") and parcel_key("12½") != parcel_key("121/2")

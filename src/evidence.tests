@@ -153,6 +153,7 @@ test "a name can't add more than a perfect one, so it's safe to skip" (found: Ev
 table Part | plain: Str | fancy: Str {
   a        | "a"        | "Á"
   b        | "b"        | "B"
+  zero     | "0"        | "00"
   one      | "1"        | "001"
   ten      | "10"       | "010"
   eleven   | "11"       | "１１"
@@ -182,14 +183,41 @@ fn spelled(parts: [Written]) -> Text {
   text
 }
 
+// A 0 doesn't count if the next thing that isn't a 0 is a letter, since 0A is A.
+fn meaning(spelling: [Written]) -> List<Part> {
+  var parts = List<Part>()
+  for at, written in spelling {
+    next = spelling[at..].first_where(other => other.part is not :zero)
+    if written.part is not :zero or next?.part is not some(:a | :b) { parts.push(written.part) }
+  }
+
+  parts
+}
+
 test "however they're written, two parcels are one just if they have the same letters and numbers" (
   one: Spelling,
   other: Spelling,
 ) {
   key = parcel_key(spelled(one))
   expect key == parcel_key(one.map(written => written.part.plain).join("-"))
-  expect (key == parcel_key(spelled(other)))
-    == (one.map(written => written.part) == other.map(written => written.part))
+  expect (key == parcel_key(spelled(other))) == (meaning(one) == meaning(other))
+}
+
+test "every short parcel has one key, whatever its gaps, and no other parcel has that key" {
+  var spellings: List<List<Written>> = [[]]
+  var keys = Map<List<Part>, Text>()
+  for _ in 0..4 {
+    spellings = spellings.flat_map(start => Part.all.flat_map(part => {
+      [Gap.nothing, :slash].map(gap => start + [Written { gap, part, is_fancy: false }])
+    }))
+
+    for spelling in spellings {
+      key = parcel_key(spelled(spelling))
+      expect keys.get_or_insert(meaning(spelling), key) == key
+    }
+  }
+
+  expect Set.of(keys.values()).size == keys.size
 }
 
 // Writes each digit in the next of these scripts. Unicode gives a script's ten digits in a row.

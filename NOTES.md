@@ -1,7 +1,9 @@
 # Notes
 
 ## Open questions about the spec
-None.
+- Is parcel `12/0/A` the same as `12/A`? The owner has said that it's `12/0A`, and that `0A` is `A`. So
+  it's taken to be, and `A0B` to be `AB`. If one register numbers two holdings' parcels that way, they
+  count as one shared parcel, which is no evidence for either.
 
 ## Rules that must always hold
 1. The same villages and the same seed always give the same sample.
@@ -54,7 +56,10 @@ None.
   as with a bare NaN.
 - Holdings are only linked within a village. Two entries of one register are always two farms.
 - Names and parcels are compared without case, accents or punctuation, and parcels without leading
-  zeros. Two numbers stay apart, so 12a is 12/a, but 1/23 isn't 12/3, and 12² isn't 122.
+  zeros. Spaces and punctuation only matter between two numbers, so 12a is 12/a, but 1/23 isn't 12/3,
+  and 12² isn't 122.
+- In a parcel, zeros before a letter don't count, with or without a gap. So 0A is A, 12/0A and 12/0/A
+  are both 12A, and A0B is AB. Any other 0 counts, so 12/0 isn't 12.
 - In a parcel, every Unicode decimal digit counts as its value, so ០១២/៣ is 12/3, and one number may mix
   scripts. In a name, the digits of most scripts are compared as letters are.
 - Format characters are ignored anywhere in a name or a parcel, and don't part two words or numbers.

@@ -75,12 +75,19 @@ fn parcel_key(written: Str) -> Text {
   // Without a space, "12²" would be made plain as 122.
   spaced = runs(text, c => unicode.category(c) is :other_number).join(" ")
 
-  var key = ""
+  var parts = List<Text>()
   for word in names.plain_words(spaced) {
-    for part in runs(without_leading_zeros(word), c => c.is_digit()) {
-      if part[0].is_digit() and key.bytes.last() is some('0'..='9') { key.push('/') }
-      key.add(without_leading_zeros(part))
+    for part in runs(word, c => c.is_digit()) {
+      // Zeros before a letter only pad it, as in "0A".
+      while not part[0].is_digit() and parts.last() is some("0") { _ = parts.pop() }
+      parts.push(without_leading_zeros(part))
     }
+  }
+
+  var key = ""
+  for part in parts {
+    if part[0].is_digit() and key.bytes.last() is some('0'..='9') { key.push('/') }
+    key.add(part)
   }
 
   key

@@ -1,4 +1,6 @@
-import ./examples { half_read, near_miss, village, village_of, weak_link, weaker_link }
+import ./examples {
+  all_farms, farms, half_read, near_miss, region_with, village, village_of, weak_link, weaker_link,
+}
 import ./holding { Hectares }
 import ./survey { Village }
 
@@ -7,8 +9,7 @@ fn region(all_villages: Size, drawn: [Village]) -> Survey {
 }
 
 fn total(found: Survey) -> Int {
-  :estimated(farms) = found.outcome() else panic("the test gives it enough overlap")
-  farms.total()
+  all_farms(found) else panic("the test gives it enough overlap")
 }
 
 fn effects(surveys: [Survey]) -> List<(Text, Effect)> {
@@ -86,4 +87,23 @@ test "among near misses with one effect, the highest score comes first" {
   expect ranked([region(3, [village("A", 20, 5, 5), near_miss("45"), closer])])
       .map(doubt => doubt.village)
     == ["50", "45"]
+}
+
+fn ana(id: Str, hectares: Hectares) -> Holding {
+  Holding { id: Text(id), holder: "Ana Horvat", hectares }
+}
+
+test "a wrong link can mean fewer farms, if both its holdings have other partners" {
+  (land, subsidy) = ([ana("L1", 2.0), ana("L2", 1.5)], [ana("S1", 2.0), ana("S2", 2.6)])
+  expect total(region_with(land, subsidy)) == 90
+  expect total(region_with(land, subsidy, ["L1,S1,different"])) == 83
+  expect in_region(region_with(land, subsidy)).map(doubt => (doubt.land.id, doubt.effect))
+    == [("L1", :moves(-7)), ("L2", :moves(-7))]
+}
+
+test "a link that another would replace is counted, but can't lose the estimate and isn't listed" {
+  land = farms("A", 0, 6) + [ana("L1", 2.0)]
+  subsidy = farms("B", 0, 6) + [ana("S1", 2.0), ana("S2", 1.9)]
+  found = region(1, [village_of("V", land, subsidy)])
+  expect in_region(found).map(doubt => doubt.effect) == [:moves(0)] and ranked([found]).is_empty()
 }

@@ -122,6 +122,15 @@ def test_the_demo_follows_two_clerks_files():
     assert numbers(report, "Total")[2] == 5843, report
 
 
+def test_doubts_whose_holdings_have_other_partners_are_on_the_sheet_but_not_listed():
+    report = run("estimate", demo / "frame.csv", 10, options=("--doubts", "1000"))
+    sheet = run("review", demo / "frame.csv", 10)
+    assert "(157 of 157)" in report, report
+    assert sheet.count(",weak link,") + sheet.count(",near miss,") == 159, sheet
+    for pair in ["H07,L79,S8332250086", "H04,L24,S2323323575"]:
+        assert f"{pair},,weak link," in sheet and pair.split(",")[2] not in report, pair
+
+
 def test_a_body_that_breaks_off_leaves_its_village_out():
     report = run("estimate", write_frame([("North", "N1"), ("North", "broken")]), 2, exit_code=1)
     assert numbers(report, "North")[:3] == [2, 2, 1], report

@@ -1,5 +1,7 @@
+import random
 import ./examples {
-  all_farms, farms, half_read, near_miss, region_with, village, village_of, weak_link, weaker_link,
+  Sketch, all_farms, answers, complete, farms, half_read, near_miss, region_with, sketched, village,
+  village_of, weak_link, weaker_link,
 }
 import ./holding { Hectares }
 import ./survey { Village }
@@ -106,4 +108,56 @@ test "a link that another would replace is counted, but can't lose the estimate 
   subsidy = farms("B", 0, 6) + [ana("S1", 2.0), ana("S2", 1.9)]
   found = region(1, [village_of("V", land, subsidy)])
   expect in_region(found).map(doubt => doubt.effect) == [:moves(0)] and ranked([found]).is_empty()
+}
+
+fn surveyed(land: [Holding], subsidy: [Holding], rows: [Text], others: [Village]) -> Survey {
+  finding = survey.examine(complete(land), complete(subsidy), answers(rows.map(row => row[..])))
+  region(9, others + [Village { code: "V", finding }])
+}
+
+// Decides each doubt the other way in a new survey. Then it keeps one of those decisions and starts
+// again, so that doubts are also tried beside earlier decisions.
+fn expect_true_effects(land: [Holding], subsidy: [Holding], others: [Village]) {
+  var rows = List<Text>()
+  for _ in 0..3 {
+    before = surveyed(land, subsidy, rows, others)
+    var reversals = List<Text>()
+    for doubt in in_region(before) {
+      row = "{doubt.land.id},{doubt.subsidy.id},{if doubt.is_link { "different" } else { "same" }}"
+      after = surveyed(land, subsidy, rows + [row], others)
+      expect doubt.effect == match (all_farms(before), all_farms(after)) {
+        (some(now), some(then)) => Effect.moves(then - now)
+        (some(_), none) => :loses_estimate
+        (none, some(_)) => :gains_estimate
+        (none, none) => :still_withheld
+      }
+
+      reversals.push(row)
+    }
+
+    rows.push(reversals.get(reversals.size / 2) else return)
+  }
+}
+
+type Sketches = List<Sketch> where it.size <= 8
+type Few = Int where 0 <= it <= 9
+
+test "each doubt's effect is what adding its one decision does, whoever competes for its holdings" (
+  land: Sketches,
+  subsidy: Sketches,
+  sure_links: Few,
+  left_out: Few,
+) {
+  others = [village("A", sure_links, 2, 2), half_read("B", 10 * left_out)]
+  expect_true_effects(sketched("L", land), sketched("S", subsidy), others)
+}
+
+test "that's so among many namesakes too, where one decision can move a long chain of links" {
+  var rng = random.new(each(0..60))
+  (steps, step) = (1 + rng.below(12), 0.05 + 0.3 * rng.float())
+  lists = ["L", "S"].map(prefix => List.filled_by(4 + rng.below(14), i => {
+    ana("{prefix}{i}", (1.0 + step).powi(rng.below(steps)))
+  }))
+
+  expect_true_effects(lists[0], lists[1], [village("A", 9, 9, 9)])
 }

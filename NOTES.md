@@ -20,6 +20,7 @@
 9. Every figure that's rounded is a multiple of `--round`.
 10. Rounding never changes which regions have an estimate, the warnings or the exit code.
 11. The script of a parcel's digits never changes a link.
+12. A listed doubt's effect is just what deciding that pair the other way does.
 
 ## Other rules
 - Both registers speak the paged JSON API that README.md sets out.
@@ -77,7 +78,9 @@
 - With `--round` above 1, the heading and the line on rounding are there even if no region has an
   estimate. A figure that went up to cover the farms seen isn't marked.
 - The standard error is "unknown" if one village stands for several, and then so is the total's.
-- A doubt that would change no total is counted, but isn't listed.
+- A doubt that would change no total is counted, and is on the sheet, but isn't listed.
+- If a near miss's holding is `same` with one that wasn't read, the effect is that of a `same` in place
+  of that decision, since the two together would be refused.
 - The line on unlinked pairs with a parcel in common ends the section DOUBTFUL LINKS, so it comes before
   the list of doubts, which has its own heading. With no table, the heading doesn't give the scores.
 - A decision that's applied in a village that doesn't count is in its region's numbers under

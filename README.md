@@ -119,8 +119,11 @@ still counts, and no figure changes.
 - **Farms seen.** A village that doesn't count adds to no figure, not even the column "Farms seen",
   though its farms were seen. So the farms seen are a floor for "All farms", and not for its part
   "On a list": a report can say 36 on a list and 40 in all, where 38 were seen.
-- **Doubts.** Weak links and near misses are ranked by how far the total would move if that one pair
-  were decided the other way. One that decides whether there's an estimate at all comes first.
+- **Doubts.** Weak links and near misses are ranked by how far their region's unrounded "All farms"
+  would move if that one pair were decided the other way. One that decides whether there's an estimate
+  at all comes first. The holdings of a wrong link may find other partners, so it can mean fewer farms,
+  or no change, and then it isn't listed. "Farms if all are wrong" and "Farms if all are links" allow
+  for no new partners: they only take away every weak link, or add every near miss.
 
 Time grows with the square of a village's size: 1 to 2 s for 5,000 farms, and about 17 s for 20,000.
 It takes about three times as long if a register has no parcels.
@@ -157,8 +160,7 @@ Proved, for every input on which the code returns:
   for rounding gives the nearest multiple that this allows, and a half goes up. Whatever N is, the
   report has every warning, and the exit code is the same.
 - **Doubts.** They're ranked by their stated effect, largest first, and none that has one is left out
-  of the ranking. That effect is what one link more or fewer would do. It isn't always what deciding
-  the pair does, since a freed holding may find another partner (bug 2 in REVIEWS.md).
+  of the ranking. A near miss's effect is what one link more would do.
 - **The report.** It has a warning for each region without an estimate, each village that doesn't
   count, and each that counts with one list empty and 10 holdings or more on the other. It ends with
   the assumptions. `estimate` prints that report whole and nothing else on standard output, and then
@@ -193,6 +195,8 @@ Only tested:
   that an untouched sheet, fed back, gives the same figures.
 - **Estimates.** How a total is split between "On a list" and "On neither", and the standard error,
   against simulated regions of known size.
+- **Doubts.** How many links a village gains or loses when a weak link is parted, and that each doubt's
+  effect is what deciding it does, against new surveys with that decision.
 - **Rounding.** That each cell follows the rule for rounding, from the right figure and with the N that
   was asked for; that the rest of the report is unchanged, including which regions show an estimate;
   and that without `--round` the report is as it was.

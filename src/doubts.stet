@@ -15,7 +15,8 @@ pub data Doubt {
   effect: Effect,
 }
 
-// What happens to a region's total if one pair is decided the other way, and all others stand.
+// What happens to a region's total if one pair is decided the other way. The holdings of a link
+// that's parted may find other partners.
 pub type Effect = moves(farms: Int) | loses_estimate | gains_estimate | still_withheld
 
 // A region's outcome if it had this many more links, or fewer if it's negative.
@@ -50,16 +51,29 @@ pub fn in_region(region: Survey) -> List<Doubt> {
 
   claim every doubt in result { doubt.score < 80 and doubt.is_link == (doubt.score >= 55) }
 
+  // A near miss would add one link, and a weak link has the effect that was found for its own pair.
   claim every doubt in result {
     doubt.region == region.region
-      and doubt.effect == effect_of(region.basis(), if doubt.is_link { -1 } else { 1 })
+      and (doubt.is_link or doubt.effect == effect_of(region.basis(), 1))
+  }
+
+  claim every doubt in result {
+    any village in region.drawn {
+      village.code == doubt.village
+        and village.finding is :counted(found)
+        and any at, pair in found.pairs {
+          identical(doubt.land, found.land[pair.land])
+            and identical(doubt.subsidy, found.subsidy[pair.subsidy])
+            and doubt.effect == effect_of(region.basis(), found.more_links_if_reversed[at])
+        }
+    }
   }
 
   basis = region.basis()
   var doubts = List<Doubt>()
   for village in region.drawn {
     :counted(found) = village.finding else continue
-    for pair in found.pairs {
+    for at, pair in found.pairs {
       if not pair.is_doubt() { continue }
       doubts.push(Doubt {
         region: region.region,
@@ -68,7 +82,7 @@ pub fn in_region(region: Survey) -> List<Doubt> {
         subsidy: found.subsidy[pair.subsidy],
         score: pair.evidence.score(),
         is_link: pair.is_link(),
-        effect: effect_of(basis, if pair.is_link() { -1 } else { 1 }),
+        effect: effect_of(basis, found.more_links_if_reversed[at]),
       })
     }
   }
@@ -85,8 +99,8 @@ fn Effect.weight(self) -> Int {
   }
 }
 
-// Puts the largest effects first. A region's weak links all have the same effect, and so do its
-// near misses, so among those the closest calls come first.
+// Puts the largest effects first. Many of a region's doubts have the same effect, so among those
+// the closest calls come first.
 pub fn ranked(surveys: [Survey]) -> List<Doubt> {
   // No doubt is listed after one that matters less.
   claim every later in 0..result.size {

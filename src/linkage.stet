@@ -2,6 +2,7 @@
 import ./decisions { Decisions, Ids, Verdict }
 import ./evidence { Evidence, Profile, link_score, sure_score }
 import ./holding { Holding }
+import ./relinking
 
 // Two holdings, by their positions in the land list and the subsidy list.
 pub data Pair {
@@ -39,10 +40,14 @@ pub type Linkage {
   pub readonly land: List<Holding>,
   pub readonly subsidy: List<Holding>,
   pub readonly pairs: List<Pair>,
+  // for each pair, if it alone were decided the other way
+  pub readonly more_links_if_reversed: List<Int>,
   pub readonly decided: List<Decided>,
   pub readonly with_common_parcel: Set<(Size, Size)>,  // whether or not they're paired
 }
   claim every pair in @pairs { pair.land < @land.size and pair.subsidy < @subsidy.size }
+  claim @more_links_if_reversed.size == @pairs.size
+  claim every at, pair in @pairs { pair.is_link() or @more_links_if_reversed[at] == 1 }
 
   // Each holding is linked at most once.
   claim @pairs.all_distinct(pair => pair.land) and @pairs.all_distinct(pair => pair.subsidy)
@@ -114,8 +119,9 @@ pub fn link(
 
   proof pigeonhole_in_range(pairs, pair => pair.land, 0, land.size)
   proof pigeonhole_in_range(pairs, pair => pair.subsidy, 0, subsidy.size)
+  more_links_if_reversed = relinking.more_links_if_reversed(ranked, pairs, land.size, subsidy.size)
   with_common_parcel = evidence.with_common_parcel(owners, claimants)
-  Linkage { pairs, land, subsidy, decided, with_common_parcel }
+  Linkage { land, subsidy, pairs, more_links_if_reversed, decided, with_common_parcel }
 }
 
 // The pairs that are said to be the same, and the undecided ones that score 40 or more.

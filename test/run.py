@@ -18,6 +18,7 @@ import registers
 
 class Registers(registers.Registers):
     digits = None  # a table that writes parcels in another script
+    has_claimed_parcels = True
 
     def reply(self, body):
         if self.path.startswith("/subsidy/holdings?village=let"):
@@ -27,6 +28,9 @@ class Registers(registers.Registers):
                 if claim["parcels"]:
                     claim.update(holder="A Tenant", hectares=0.1, parcels=claim["parcels"][:1])
             body = json.dumps(page).encode()
+
+        if self.path.startswith("/subsidy/") and not self.has_claimed_parcels:
+            body = re.sub(rb'"parcels": \[.*?\]', b'"parcels": []', body)
 
         if self.digits:
             page = json.loads(body)
@@ -140,6 +144,27 @@ def test_a_body_that_breaks_off_leaves_its_village_out():
 def test_a_thousand_villages_and_a_huge_one():
     rows = [(f"R{number % 20}", f"V{number}") for number in range(2000)] + [("City", "big-5000")]
     check_total(run("estimate", write_frame(rows), 50), rows)
+
+
+def test_effects_are_true_in_a_huge_village_with_no_parcels_in_one_register():
+    Registers.has_claimed_parcels = False
+    frame = write_frame([("City", "big-5000")])
+    report = run("estimate", frame, 10, options=("--doubts", "10000"))
+    doubts = re.findall(
+        r"big-5000, score \d+: (\d+) farms? (\w+) if this (link|near).*\n +land +(\S+).*\n +subsidy +(\S+)",
+        report,
+    )
+
+    # One doubt of each kind is decided the other way.
+    kinds = {(direction, kind): (farms, ids) for farms, direction, kind, *ids in doubts}
+    assert set(kinds) == {("more", "link"), ("fewer", "link"), ("fewer", "near")}, kinds
+    for (direction, kind), (farms, ids) in kinds.items():
+        row = ",".join(["big-5000", *ids, "different" if kind == "link" else "same"])
+        decided = run("estimate", frame, 10, options=decisions("one.csv", row))
+        moved = numbers(decided, "Total")[2] - numbers(report, "Total")[2]
+        assert moved == (int(farms) if direction == "more" else -int(farms)), (row, decided)
+
+    Registers.has_claimed_parcels = True
 
 
 def write_sheet(rows):

@@ -1,6 +1,6 @@
 // Clerks' answers to whether two holdings are one farm.
 import csv
-import ./frame { Region, trimmed }
+import ./frame { trimmed }
 
 pub type Verdict = same | different
 
@@ -109,11 +109,11 @@ pub type ByVillage = Map<Text, Decisions>
 
 // Reads CSV with the columns village, land_id, subsidy_id and decision. It refuses a file that's
 // bad by itself, so all that can go wrong when files are put together is a clash between them.
-pub fn parse(text: Str, regions: [Region]) -> List<Decision> {
+pub fn parse(text: Str, codes: Set<Text>) -> List<Decision> {
   claim if succeeds { result == rows(text) }
 
   decided = rows(text)
-  _ = by_village(decided, regions)
+  _ = by_village(decided, codes)
   decided
 }
 
@@ -122,7 +122,7 @@ pub spec fn is_kept(decision: Decision, villages: ByVillage) -> Bool {
     and found.verdicts.get(decision.ids) == decision.verdict
 }
 
-pub fn by_village(decided: [Decision], regions: [Region]) -> ByVillage {
+pub fn by_village(decided: [Decision], codes: Set<Text>) -> ByVillage {
   // The result has every decision, and no other.
   claim if succeeds {
     every decision in decided { is_kept(decision, result) }
@@ -136,10 +136,9 @@ pub fn by_village(decided: [Decision], regions: [Region]) -> ByVillage {
 
   // Each is for a village of the frame.
   claim if succeeds {
-    every village, _ in result { regions.any(region => region.villages.has(village)) }
+    every village, _ in result { codes.has(village) }
   }
 
-  codes = Set.of(regions.flat_map(region => region.villages))
   var villages = ByVillage()
   for at, decision in decided {
     invariant every earlier in decided[..at] { is_kept(earlier, villages) }

@@ -2,9 +2,9 @@ const header = "village,land_id,subsidy_id,decision\n"
 
 // Each decision that's kept, as village:land:subsidy:verdict.
 fn kept(text: Str) -> List<Text> {
-  regions = frame.parse("region,village\nNorth,N1\nNorth,N2\nSouth,W1\n")
+  codes = frame.village_codes(frame.parse("region,village\nNorth,N1\nNorth,N2\nSouth,W1\n"))
   var lines = List<Text>()
-  for village, found in by_village(parse(text, regions), regions) {
+  for village, found in by_village(parse(text, codes), codes) {
     for ids, verdict in found.verdicts {
       lines.push("{village}:{ids.land}:{ids.subsidy}:{verdict.name}")
     }

@@ -2,7 +2,6 @@
 import json { RawJson }
 import unicode
 import ./decisions { Decisions }
-import ./frame { Region }
 import ./holding { Holding }
 import ./listing { Page, Reading }
 import ./register { Fetched }
@@ -34,8 +33,8 @@ pub fn cut_short(holdings: [Holding]) -> Fetched { :incomplete("it timed out", c
 // One village's decisions, from rows such as "L1,S1,same".
 pub fn answers(rows: [Str]) -> Decisions {
   text = "village,land_id,subsidy_id,decision\n" + rows.map(row => "V,{row}\n").join("")
-  regions = [Region { name: "North", villages: ["V"] }]
-  decisions.by_village(decisions.parse(text, regions), regions).get("V") else Decisions()
+  codes = Set<Text>.of(["V"])
+  decisions.by_village(decisions.parse(text, codes), codes).get("V") else Decisions()
 }
 
 pub fn village_of(code: Str, land: [Holding], subsidy: [Holding]) -> Village {

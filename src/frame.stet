@@ -4,6 +4,10 @@ import unicode
 
 pub data Region { name: Text, villages: List<Text> }
 
+pub fn village_codes(regions: [Region]) -> Set<Text> {
+  Set.of(regions.flat_map(region => region.villages))
+}
+
 pub type FrameError = no_villages | repeated_header | repeated_village(code: Text)
 
 pub FrameError is Shown {

@@ -67,8 +67,13 @@ fn read_decisions(clerks: Clerks, regions: [Region]) -> ByVillage? {
     }
   }
 
+  claim if succeeds and result is some(answers) {
+    every village, _ in answers { regions.any(region => region.villages.has(village)) }
+  }
+
   if clerks.decisions.is_empty() { return none }
 
+  codes = frame.village_codes(regions)
   var decided = List<Decision>()
   for at, file in clerks.decisions {
     invariant every earlier in clerks.decisions[..at] {
@@ -77,17 +82,23 @@ fn read_decisions(clerks: Clerks, regions: [Region]) -> ByVillage? {
       }
     }
 
-    decided.append(read_clerks_file(file, regions))
+    decided.append(read_clerks_file(file, codes))
   }
 
-  decisions.by_village(decided, regions) catch e {
+  decisions.by_village(decided, codes) catch e {
     fail Failure.bad_input("the files of decisions clash: {e}")
   }
 }
 
-fn read_clerks_file(file: cli.File, regions: [Region]) -> List<Decision> {
+fn read_clerks_file(file: cli.File, codes: Set<Text>) -> List<Decision> {
+  claim if succeeds {
+    any io.read_text(path, _) returned whole {
+      identical(path, file.path()) and result == decisions.parse(whole, codes)
+    }
+  }
+
   text = io.read_text(file.path()) catch e { fail Failure.bad_input("{e}") }
-  decisions.parse(text, regions) catch e { fail Failure.bad_input("{file}: {e}") }
+  decisions.parse(text, codes) catch e { fail Failure.bad_input("{file}: {e}") }
 }
 
 fn print(text: Str) {

@@ -106,7 +106,7 @@ still counts, and no figure changes.
 - **Links.** Two holdings of a village score up to 55 points for parcels, 30 for the name and 15 for
   the size. The best pairs are taken first. A score of 55 makes a link, which is weak below 80, and
   40 to 54 is a near miss. Without parcels, namesakes get linked and the estimate runs low, so such
-  links are always weak. A parcel's digits may be in any script, and are shown as they were sent.
+  links are always weak. A parcel's decimal digits may be in any script, and are shown as sent.
 - **Initials.** An initial matches a longer word that begins with it, unless either is in both names.
   So "M. Marić" isn't linked to "M. Mlakar". That rule has a limit: it only sees words that are
   spelled the same, and can't tell a first name from a surname. "M. Marić" can still be a near miss

@@ -1,4 +1,6 @@
 # Reviews
+Bugs 1, 2, 3 and 5 are fixed, and the report now counts the sheet's `common parcel` rows. The owner has
+kept the rule that rounding covers the farms seen. Bugs 4 and 6 and the other gaps are still open.
 
 ## 2027-01-09, at 8a22f5a
 Four bugs, of which the last two are small. The program wasn't changed.

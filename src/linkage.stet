@@ -40,8 +40,7 @@ pub type Linkage {
   pub readonly land: List<Holding>,
   pub readonly subsidy: List<Holding>,
   pub readonly pairs: List<Pair>,
-  // for each pair, if it alone were decided the other way
-  pub readonly more_links_if_reversed: List<Int>,
+  pub readonly more_links_if_reversed: List<Int>,  // one for each pair
   pub readonly decided: List<Decided>,
   pub readonly with_common_parcel: Set<(Size, Size)>,  // whether or not they're paired
 }

@@ -33,7 +33,7 @@ fn Replay.new(ranked: [Pair], pairs: [Pair], land_size: Size, subsidy_size: Size
 
   var histories = List.filled(land_size + subsidy_size, History {})
   for turn, offer in ranked {
-    if not offer.is_link() { break }
+    if not offer.is_link() { break }  // The rest are near misses, which take no link's holding.
     for holding in holdings_of(offer, land_size) {
       histories[holding].turns.push(turn)
       if partner[offer.land] == offer.subsidy { histories[holding].linked_at = turn }

@@ -87,6 +87,41 @@ test "ten villages are drawn unless another number is asked for" {
   })
 }
 
+test "sample prints names and codes as the frame spells them, in order" {
+  (text, printed) = each(
+    (
+      "region,village\n" + List.filled_by(12, i => "North,N{12 - i}\n").join("") + "East,E1\n",
+      "East,E1\n" + [10, 12, 2, 3, 4, 5, 6, 7, 8, 9].map(number => "North,N{number}\n").join(""),
+    ),
+    (
+      "village,name,region\nV1,Ash,north\n007,Elm,\"North, East\"\n7,Oak,\"North, East\"\n"
+        + "=V2,Fir,North\n",
+      "North,=V2\n\"North, East\",007\n\"North, East\",7\nnorth,V1\n",
+    ),
+  )
+  with_settings([], () => {
+    write_file("odd.csv", text)
+    expect run_command("sample odd.csv --seed 2027")
+      == CommandResult { stdout: "region,village\n{printed}" }
+  })
+}
+
+test "a frame's row of empty cells is skipped, and a header in another case is a village" {
+  with_settings([], () => {
+    write_file("odd.csv", "region,village\nNorth,N1\n,\n\nRegion,Village\n")
+    expect run_command("sample odd.csv --seed 2027")
+      == CommandResult { stdout: "region,village\nNorth,N1\nRegion,Village\n" }
+  })
+}
+
+test "a frame is refused if two of its other columns have the same name" {
+  with_settings([], () => {
+    write_file("odd.csv", "region,village,note,note\nNorth,N1,a,b\n")
+    run = run_command("sample odd.csv --seed 2027")
+    expect run.exit_code == 2 and run.stdout == "" and run.stderr.contains("same name")
+  })
+}
+
 test "a bad frame or command line exits with 2" {
   with_tool(() => {
     write_file("twice.csv", "region,village\nNorth,N1\nSouth,N1\n")
@@ -424,6 +459,10 @@ test "a bad file of decisions is refused before the settings" {
     ("village,land_id,decision\nN1,L1,same\n", "it has no column subsidy_id"),
     ("{decisions_header}N1,,S1,same\n", "line 2: land_id is empty"),
     (
+      "{decisions_header}N1,L1,S1,same\nN1,L2,S2\n",
+      `"a row has a different number of cells than the header, on line 3"`,
+    ),
+    (
       "{decisions_header}N1,L1,S1,same\nN1,L2,S2,maybe\n",
       "line 3: maybe is neither same nor different",
     ),
@@ -661,6 +700,37 @@ test "decisions that clash across files are refused" {
       exit_code: 2,
       stderr: "farms: the files of decisions clash: in village N1, {message}\n",
     }
+  })
+}
+
+test "of several clashes across files, the one in the earliest row is named" {
+  east = "{decisions_header}N1,L1,S1,same\nN2,L2,S2,same\n"
+  west = "{decisions_header}N1,L3,S3,same\nN2,L2,S2,different\nN1,L1,S1,different\n"
+  with_settings([], () => {
+    expect run_with_files(estimate_command, [("east.csv", east), ("west.csv", west)]).stderr
+      == "farms: the files of decisions clash: in village N2, L2 and S2 are both same and different\n"
+  })
+}
+
+test "a file that's bad by itself is named ahead of a clash between earlier ones" {
+  files: List<(Text, Text)> = [
+    ("east.csv", "{decisions_header}N1,L1,S1,same\n"),
+    ("west.csv", "{decisions_header}N1,L1,S1,different\n"),
+    ("hill.csv", "{decisions_header}N2,L2,S2,same\nN2,L2,S3,same\n"),
+  ]
+  with_settings([], () => {
+    expect run_with_files(estimate_command, files) == CommandResult {
+      exit_code: 2,
+      stderr: "farms: hill.csv: in village N2, the land holding L2 is the same as two others\n",
+    }
+  })
+}
+
+test "an id may be a space, and a column of notes may be repeated" {
+  text = "note,village,land_id,subsidy_id,decision,note\na,N1, ,S1,same,b\n"
+  with_settings([], () => {
+    expect run_with_files(estimate_command, [("answers.csv", text)])
+      == CommandResult { exit_code: 2, stderr: "farms: LAND_URL isn't set\n" }
   })
 }
 

@@ -1,7 +1,7 @@
 import random
 import ./examples {
-  Sketch, all_farms, answers, complete, farms, half_read, near_miss, region_with, sketched, village,
-  village_of, weak_link, weaker_link,
+  Sketch, all_farms, answers, complete, farm, farms, half_read, near_miss, region_with, sketched,
+  village, village_of, weak_link, weaker_link,
 }
 import ./holding { Hectares }
 import ./survey { Village }
@@ -91,9 +91,7 @@ test "among near misses with one effect, the highest score comes first" {
     == ["50", "45"]
 }
 
-fn ana(id: Str, hectares: Hectares) -> Holding {
-  Holding { id: Text(id), holder: "Ana Horvat", hectares }
-}
+fn ana(id: Str, hectares: Hectares) -> Holding { farm(id, "Ana Horvat", hectares) }
 
 test "a wrong link can mean fewer farms, if both its holdings have other partners" {
   (land, subsidy) = ([ana("L1", 2.0), ana("L2", 1.5)], [ana("S1", 2.0), ana("S2", 2.6)])

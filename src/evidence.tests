@@ -1,33 +1,29 @@
-import ./examples { all_farms, chars_of, format_chars, region_with }
-
-fn farm(holder: Str, hectares: Hectares?, parcels: [Text]) -> Holding {
-  Holding { id: "1", holder: Text(holder), hectares, parcels: copy parcels }
-}
+import ./examples { all_farms, chars_of, farm, format_chars, region_with }
 
 fn score(a: Holding, b: Holding) -> Int? {
   compare(profiles([a])[0], profiles([b])[0]).map(found => found.score())
 }
 
-fn ana() -> Holding { farm("Ana Petrova", 4.0, ["12/1", "12/2"]) }
+fn ana() -> Holding { farm("1", "Ana Petrova", 4.0, ["12/1", "12/2"]) }
 
 test "a farm that agrees in everything scores 100" {
-  expect score(ana(), farm("PETROVA Ana", 4.0, ["012-2", "12.1", "12/1"])) == 100
+  expect score(ana(), farm("1", "PETROVA Ana", 4.0, ["012-2", "12.1", "12/1"])) == 100
 }
 
 test "the same parcels under a tenant's name are a doubtful link" {
-  expect score(ana(), farm("Boris Iliev", 4.0, ["12/1", "12/2"])) == 70
-  expect score(ana(), farm("Boris Iliev", 1.0, ["12/1", "12/2"])) == link_score
+  expect score(ana(), farm("1", "Boris Iliev", 4.0, ["12/1", "12/2"])) == 70
+  expect score(ana(), farm("1", "Boris Iliev", 1.0, ["12/1", "12/2"])) == link_score
 }
 
 test "a namesake on other parcels is a near miss at most" {
-  expect score(ana(), farm("Ana Petrova", 4.0, ["1/21"])) == 45
-  expect score(ana(), farm("Ana Petrova", 2.0, ["1/21"])) is none
+  expect score(ana(), farm("1", "Ana Petrova", 4.0, ["1/21"])) == 45
+  expect score(ana(), farm("1", "Ana Petrova", 2.0, ["1/21"])) is none
 }
 
 test "with no parcels, a link takes both the name and the size" {
-  expect score(ana(), farm("Ana Petrova", 4.0, [])) == 65
-  expect score(ana(), farm("Ana Petrova", 1.0, ["-"])) == 50
-  expect score(ana(), farm("Boris Petrova", 4.0, [])) is none
+  expect score(ana(), farm("1", "Ana Petrova", 4.0, [])) == 65
+  expect score(ana(), farm("1", "Ana Petrova", 1.0, ["-"])) == 50
+  expect score(ana(), farm("1", "Boris Petrova", 4.0, [])) is none
 }
 
 fn score_by_name(a: Str, b: Str) -> Int {
@@ -52,13 +48,13 @@ test "a second initial that's in both names matches no middle name" {
 }
 
 test "a score of 40 is a near miss, and 39 is nothing" {
-  expect score(ana(), farm("Ana Petrova", 3.36, ["9"])) == 40
-  expect score(ana(), farm("Ana Petrova", 3.32, ["9"])) is none
+  expect score(ana(), farm("1", "Ana Petrova", 3.36, ["9"])) == 40
+  expect score(ana(), farm("1", "Ana Petrova", 3.32, ["9"])) is none
 }
 
 test "parcels in common are counted against both holdings' parcels" {
-  expect score(ana(), farm("Ana Petrova", 4.0, ["12/1"])) == 36 + 45
-  expect score(ana(), farm("Ana Petrova", 4.0, ["12/1", "12/3"])) == 27 + 45
+  expect score(ana(), farm("1", "Ana Petrova", 4.0, ["12/1"])) == 36 + 45
+  expect score(ana(), farm("1", "Ana Petrova", 4.0, ["12/1", "12/3"])) == 27 + 45
 }
 
 test "only a parcel's case, accents, punctuation and leading zeros are ignored" {
@@ -70,13 +66,13 @@ test "only a parcel's case, accents, punctuation and leading zeros are ignored" 
 
 test "a parcel's letters and numbers may be written together or apart" {
   (one, other) = each(("12a", "12/a"), ("AB-12", "AB12"), ("AB012", "A.B. 12"), ("0A 0012", "A12"))
-  expect score(farm("Ana Petrova", 4.0, [one]), farm("Ana Petrova", 4.0, [other])) == 100
+  expect score(farm("1", "Ana Petrova", 4.0, [one]), farm("1", "Ana Petrova", 4.0, [other])) == 100
 }
 
 test "punctuation between a 0 and a letter makes no other parcel" {
   (one, other) = each(("12/0A", "12/0/A"), ("0A 12", "0 A 12"))
   expect all_farms(
-    region_with([farm("Ana Horvat", 2.0, [one])], [farm("Ana Horvat", 2.0, [other])])
+    region_with([farm("1", "Ana Horvat", 2.0, [one])], [farm("1", "Ana Horvat", 2.0, [other])])
   ) == 84
   expect parcel_key("0A") == parcel_key("A") and parcel_key("12/0") != parcel_key("12")
 }
@@ -87,15 +83,16 @@ test "a raised number or a fraction isn't part of the number before it" {
 }
 
 test "parcels in Khmer digits are told apart by their numbers" {
-  owner = farm("Ana Horvat", 2.0, ["១២/៣"])
-  expect all_farms(region_with([owner], [farm("Ivo Babic", 5.0, ["១/២៣"])])) == 92
-  expect all_farms(region_with([owner], [farm("Ana Horvat", 2.0, [each("០១២/៣", "12/3")])])) == 84
+  owner = farm("1", "Ana Horvat", 2.0, ["១២/៣"])
+  expect all_farms(region_with([owner], [farm("1", "Ivo Babic", 5.0, ["១/២៣"])])) == 92
+  expect all_farms(region_with([owner], [farm("1", "Ana Horvat", 2.0, [each("០១២/៣", "12/3")])]))
+    == 84
 }
 
 test "a zero-width space makes no other parcel or name" {
-  owner = farm("Ana Petrova", 4.0, ["5"])
-  expect score(owner, farm("Ana Petrova", 4.0, ["5\u{200b}"])) == 100
-  expect score(owner, farm("\u{200b}Ana Petrova", 4.0, ["5"])) == 100
+  owner = farm("1", "Ana Petrova", 4.0, ["5"])
+  expect score(owner, farm("1", "Ana Petrova", 4.0, ["5\u{200b}"])) == 100
+  expect score(owner, farm("1", "\u{200b}Ana Petrova", 4.0, ["5"])) == 100
 }
 
 test "no format character changes a name or a parcel, wherever it stands" {
@@ -117,27 +114,28 @@ test "an unknown size scores 5, and an unknown name 0" {
 }
 
 test "a size of 0 is unknown, and two blank entries aren't one farm" {
-  expect score(ana(), farm("Ana Petrova", 0.0, ["12/1", "12/2"])) == 90
-  expect score(farm("", 0.0, []), farm("", 0.0, [])) is none
+  expect score(ana(), farm("1", "Ana Petrova", 0.0, ["12/1", "12/2"])) == 90
+  expect score(farm("1", "", 0.0, []), farm("1", "", 0.0, [])) is none
   expect score(Holding { id: "1" }, Holding { id: "1" }) is none
 }
 
 test "a common pasture links nobody" {
-  land = profiles([farm("Ana Petrova", 1.0, ["99"]), farm("Boris Iliev", 1.0, ["099"])])
-  subsidy = profiles([farm("Vera Koleva", 1.0, ["99"])])
+  land = profiles([farm("1", "Ana Petrova", 1.0, ["99"]), farm("1", "Boris Iliev", 1.0, ["099"])])
+  subsidy = profiles([farm("1", "Vera Koleva", 1.0, ["99"])])
   expect land.all(owner => compare(owner, subsidy[0]) is none)
 }
 
 test "a parcel that one list shares is neither for nor against the holdings that have it" {
-  subsidy = profiles([farm("Ana Petrova", 4.0, ["12", "40"]), farm("Boris Iliev", 1.0, ["12"])])
+  subsidy =
+    profiles([farm("1", "Ana Petrova", 4.0, ["12", "40"]), farm("1", "Boris Iliev", 1.0, ["12"])])
   (parcel, expected) = each(("12", 20 + 45), ("13", 45))
-  owner = profiles([farm("Ana Petrova", 4.0, [parcel])])[0]
+  owner = profiles([farm("1", "Ana Petrova", 4.0, [parcel])])[0]
   expect compare(owner, subsidy[0])?.score() == expected
   expect compare(subsidy[0], owner)?.score() == expected
 }
 
 test "a placeholder that many holdings have is ignored, and their own parcels still count" {
-  land = profiles(List.filled_by(each(2, 3, 9), i => farm("", none, ["0", "{i + 1}"])))
+  land = profiles(List.filled_by(each(2, 3, 9), i => farm("1", "", none, ["0", "{i + 1}"])))
   expect land.all(owner => owner.parcels.size == 1 and not owner.parcels.has("0"))
 }
 

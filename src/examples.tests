@@ -2,10 +2,14 @@
 import json { RawJson }
 import unicode
 import ./decisions { Decisions }
-import ./holding { Holding }
+import ./holding { Hectares, Holding }
 import ./listing { Page, Reading }
 import ./register { Fetched }
 import ./survey { Survey, Village }
+
+pub fn farm(id: Str, holder: Str, hectares: Hectares?, parcels: [Text] = []) -> Holding {
+  Holding { id: Text(id), holder: Text(holder), hectares, parcels: copy parcels }
+}
 
 // The farms with these numbers, as a register lists them. Each has a parcel of its own.
 pub fn farms(id_prefix: Str, from: Int, to: Int) -> List<Holding> {
@@ -99,7 +103,7 @@ pub fn with_tenants(code: Str, tenants: Int) -> Village {
 pub type Holder = ana | anna | boris
 pub type Acreage = u8 where 2 <= it <= 5
 pub type Parcel = u8 where it < 8
-pub type Parcels = List<Parcel> where it.size <= 3
+pub type Parcels = List<Parcel> where it.size <= 6
 pub data Sketch { holder: Holder, hectares: Acreage, parcels: Parcels }
 
 pub fn sketched(id_prefix: Str, sketches: [Sketch]) -> List<Holding> {

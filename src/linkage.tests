@@ -1,8 +1,4 @@
-import ./examples { answers }
-
-fn farm(id: Str, holder: Str, parcels: [Text]) -> Holding {
-  Holding { id: Text(id), holder: Text(holder), hectares: 2.0, parcels: copy parcels }
-}
+import ./examples { Sketch, answers, farm, sketched }
 
 fn linked_ids(found: Linkage) -> List<Text> {
   found.pairs
@@ -11,26 +7,26 @@ fn linked_ids(found: Linkage) -> List<Text> {
 }
 
 test "a holding with two possible partners is linked to the better one" {
-  land = [farm("L1", "Ana Petrova", ["1", "2"])]
-  subsidy = [farm("S1", "Ana Petrova", []), farm("S2", "Ana Petrova", ["1", "2"])]
+  land = [farm("L1", "Ana Petrova", 2.0, ["1", "2"])]
+  subsidy = [farm("S1", "Ana Petrova", 2.0), farm("S2", "Ana Petrova", 2.0, ["1", "2"])]
   expect linked_ids(link(land, subsidy)) == ["L1=S2"]
 }
 
 test "namesakes who tie are paired off by their ids" {
-  land = [farm("L2", "Ana Petrova", []), farm("L1", "Ana Petrova", [])]
-  subsidy = ["S3", "S1", "S2"].map(id => farm(id, "Ana Petrova", []))
+  land = [farm("L2", "Ana Petrova", 2.0), farm("L1", "Ana Petrova", 2.0)]
+  subsidy = ["S3", "S1", "S2"].map(id => farm(id, "Ana Petrova", 2.0))
   expect linked_ids(link(land, subsidy)) == ["L1=S1", "L2=S2"]
 }
 
 test "a near miss is kept, but isn't a link" {
-  found = link([farm("L1", "Ana Petrova", ["1"])], [farm("S1", "Ana Petrova", ["2"])])
+  found = link([farm("L1", "Ana Petrova", 2.0, ["1"])], [farm("S1", "Ana Petrova", 2.0, ["2"])])
   expect found.pairs.size == 1 and found.link_count() == 0
 }
 
 test "a score of 55 is a link, and 54 is a near miss" {
-  owner = farm("L1", "Ana Petrova", ["1"])
-  tenant = Holding { ..farm("S1", "Boris Iliev", ["1"]), hectares: 1.0 }
-  namesake = Holding { ..farm("S1", "Ana Petrova", []), hectares: 1.3 }
+  owner = farm("L1", "Ana Petrova", 2.0, ["1"])
+  tenant = farm("S1", "Boris Iliev", 1.0, ["1"])
+  namesake = farm("S1", "Ana Petrova", 1.3)
   expect link([owner], [tenant]).pairs.map(pair => (pair.evidence.score(), pair.is_link()))
     == [(55, true)]
   expect link([owner], [namesake]).pairs.map(pair => (pair.evidence.score(), pair.is_link()))
@@ -38,27 +34,16 @@ test "a score of 55 is a link, and 54 is a near miss" {
 }
 
 test "an empty list links nothing" {
-  expect link([], [farm("S1", "Ana Petrova", [])]).pairs.is_empty()
-}
-
-// There are few names and parcels, so that holdings often compete.
-type Holder = ana | anna | boris
-type Parcel = u8 where it < 6
-data Sketch { holder: Holder, parcels: List<Parcel> }
-
-fn holdings(sketches: [Sketch]) -> List<Holding> {
-  List.filled_by(sketches.size, i => {
-    farm("{i}", sketches[i].holder.name, sketches[i].parcels.map(parcel => "{parcel}"))
-  })
+  expect link([], [farm("S1", "Ana Petrova", 2.0)]).pairs.is_empty()
 }
 
 test "the order of the lists doesn't matter" (a: List<Sketch>, b: List<Sketch>) {
-  (land, subsidy) = (holdings(a), holdings(b))
+  (land, subsidy) = (sketched("", a), sketched("", b))
   expect linked_ids(link(land.reversed(), subsidy.reversed())) == linked_ids(link(land, subsidy))
 }
 
 test "no two holdings would both be better off with each other" (a: List<Sketch>, b: List<Sketch>) {
-  found = link(holdings(a), holdings(b))
+  found = link(sketched("", a), sketched("", b))
   for i, owner in evidence.profiles(found.land) {
     for j, claimant in evidence.profiles(found.subsidy) {
       offer = evidence.compare(owner, claimant) else continue
@@ -70,7 +55,7 @@ test "no two holdings would both be better off with each other" (a: List<Sketch>
 }
 
 test "each pair carries the evidence of its own two holdings" (a: List<Sketch>, b: List<Sketch>) {
-  found = link(holdings(a), holdings(b))
+  found = link(sketched("", a), sketched("", b))
   (owners, claimants) = (evidence.profiles(found.land), evidence.profiles(found.subsidy))
   expect found.pairs.all(
     pair => evidence.compare(owners[pair.land], claimants[pair.subsidy]) == pair.evidence
@@ -78,8 +63,8 @@ test "each pair carries the evidence of its own two holdings" (a: List<Sketch>, 
 }
 
 test "a farm that's the same in both lists is linked, though its neighbors list its parcels too" {
-  land = [farm("L1", "Ana Petrova", ["1", "2"]), farm("L2", "Boris Iliev", ["1", "7"])]
-  subsidy = [farm("S1", "Ana Petrova", ["1", "2"]), farm("S2", "Vera Koleva", ["2", "8"])]
+  land = [farm("L1", "Ana Petrova", 2.0, ["1", "2"]), farm("L2", "Boris Iliev", 2.0, ["1", "7"])]
+  subsidy = [farm("S1", "Ana Petrova", 2.0, ["1", "2"]), farm("S2", "Vera Koleva", 2.0, ["2", "8"])]
   expect linked_ids(link(land, subsidy)) == ["L1=S1"]
 }
 
@@ -97,8 +82,8 @@ test "whatever its neighbors list, a farm that's the same in both lists is linke
 
   var land: List<Holding> = [ana], subsidy: List<Holding> = [ana]
   for i, parcel in parcels {
-    if parcel.in_land { land.push(farm("L{i}", "Boris Iliev", ["{i}"])) }
-    if parcel.in_subsidy { subsidy.push(farm("S{i}", "Vera Koleva", ["{i}"])) }
+    if parcel.in_land { land.push(farm("L{i}", "Boris Iliev", 2.0, ["{i}"])) }
+    if parcel.in_subsidy { subsidy.push(farm("S{i}", "Vera Koleva", 2.0, ["{i}"])) }
   }
 
   expect linked_ids(link(land, subsidy)) == ["A=A"]
@@ -112,9 +97,8 @@ fn scored(found: Linkage) -> List<Text> {
 }
 
 test "a decision frees or takes a holding, and the rest are paired by their scores" {
-  sized = [("L1", 2.0), ("L2", 2.6), ("S1", 2.0), ("S2", 1.68)].map(((id, hectares)) => Holding {
-    ..farm(id, "Ana Petrova", []),
-    hectares,
+  sized = [("L1", 2.0), ("L2", 2.6), ("S1", 2.0), ("S2", 1.68)].map(((id, hectares)) => {
+    farm(id, "Ana Petrova", hectares)
   })
 
   (land, subsidy) = (sized[..2], sized[2..])
@@ -124,9 +108,9 @@ test "a decision frees or takes a holding, and the rest are paired by their scor
 }
 
 test "same links a pair at 0 ahead of one at 100, and different parts one at 100" {
-  land = [farm("L1", "Ana Petrova", ["1"])]
-  stranger = Holding { ..farm("S2", "Boris Iliev", ["2"]), hectares: 9.0 }
-  subsidy = [farm("S1", "Ana Petrova", ["1"]), stranger]
+  land = [farm("L1", "Ana Petrova", 2.0, ["1"])]
+  stranger = farm("S2", "Boris Iliev", 9.0, ["2"])
+  subsidy = [farm("S1", "Ana Petrova", 2.0, ["1"]), stranger]
   expect scored(link(land, subsidy)) == ["L1=S1 100"]
   expect link(land, subsidy, answers(["L1,S1,different"])).pairs.is_empty()
 
@@ -135,7 +119,8 @@ test "same links a pair at 0 ahead of one at 100, and different parts one at 100
 }
 
 test "a decision about a holding that wasn't read changes nothing" {
-  (land, subsidy) = ([farm("L1", "Ana Petrova", ["1"])], [farm("S1", "Ana Petrova", ["1"])])
+  (land, subsidy) =
+    ([farm("L1", "Ana Petrova", 2.0, ["1"])], [farm("S1", "Ana Petrova", 2.0, ["1"])])
   row = "{each("L1,S9", "L9,S1", "S1,L1", "l1,S1", "L1,S1 ")},{each("same", "different")}"
   found = link(land, subsidy, answers([row]))
   expect scored(found) == ["L1=S1 100"]
@@ -162,7 +147,8 @@ fn consistent(all: [Said]) -> List<Said> {
   kept
 }
 
-// The ticket's rules, slowly: the pairs that are the same, and then the best that's left each time.
+// Links slowly: first the pairs that are said to be the same, and then the best that's left each
+// time.
 fn model_links(land: [Holding], subsidy: [Holding], said: [Said]) -> List<Text> {
   var links = said
     .filter(one => one.verdict is :same and one.land < land.size and one.subsidy < subsidy.size)
@@ -191,7 +177,7 @@ test "whatever is decided, the links are a slow model's" (
   b: List<Sketch>,
   all: List<Said>,
 ) {
-  (land, subsidy, said) = (holdings(a), holdings(b), consistent(all))
+  (land, subsidy, said) = (sketched("", a), sketched("", b), consistent(all))
   rows = said.map(one => "{one.land},{one.subsidy},{one.verdict.name}")
   found = link(land, subsidy, answers(rows.map(row => row[..])))
   expect linked_ids(found).sorted() == model_links(land, subsidy, said)

@@ -351,7 +351,7 @@ test "a rounded figure under the doubts covers the farms that there would then b
   expect rows_for("North", text)[2] == "North 1 {if_wrong} 1 {if_links}"
 }
 
-// Rounds by counting up in steps, as the ticket and NOTES.md put it.
+// Rounds by counting up in steps, for as long as that's no further off or is too few.
 fn rounded_slowly(figure: Int, step: Int, at_least: Int = 0) -> Text {
   var shown = 0
   while (shown + step - figure).abs() <= (shown - figure).abs() or shown < at_least {

@@ -1,10 +1,5 @@
-import ./examples { answers, complete, cut_short, near_miss, village, weak_link }
-import ./holding { Hectares }
+import ./examples { answers, complete, cut_short, farm, near_miss, village, weak_link }
 import ./survey { Undrawn }
-
-fn farm(id: Str, holder: Str, hectares: Hectares, parcels: [Text]) -> Holding {
-  Holding { id: Text(id), holder: Text(holder), hectares, parcels: copy parcels }
-}
 
 fn north(drawn: [Village]) -> Survey { Survey { region: "North", all_villages: 9, drawn } }
 

@@ -1,4 +1,4 @@
-import ./examples { all_farms, chars_of, farm, format_chars, region_with }
+import ./examples { all_farms, chars_of, farm, format_chars, survey_of, with_neighbors }
 
 fn score(a: Holding, b: Holding) -> Int? {
   compare(profiles([a])[0], profiles([b])[0]).map(found => found.score())
@@ -69,11 +69,15 @@ test "a parcel's letters and numbers may be written together or apart" {
   expect score(farm("1", "Ana Petrova", 4.0, [one]), farm("1", "Ana Petrova", 4.0, [other])) == 100
 }
 
+// There are 84 farms if these two are linked, and 92 if they aren't.
+fn farms_with(owner: Holding, claimant: Holding) -> Int? {
+  all_farms(survey_of([with_neighbors([owner], [claimant])]))
+}
+
 test "punctuation between a 0 and a letter makes no other parcel" {
   (one, other) = each(("12/0A", "12/0/A"), ("0A 12", "0 A 12"))
-  expect all_farms(
-    region_with([farm("1", "Ana Horvat", 2.0, [one])], [farm("1", "Ana Horvat", 2.0, [other])])
-  ) == 84
+  expect farms_with(farm("1", "Ana Horvat", 2.0, [one]), farm("1", "Ana Horvat", 2.0, [other]))
+    == 84
   expect parcel_key("0A") == parcel_key("A") and parcel_key("12/0") != parcel_key("12")
 }
 
@@ -84,9 +88,8 @@ test "a raised number or a fraction isn't part of the number before it" {
 
 test "parcels in Khmer digits are told apart by their numbers" {
   owner = farm("1", "Ana Horvat", 2.0, ["១២/៣"])
-  expect all_farms(region_with([owner], [farm("1", "Ivo Babic", 5.0, ["១/២៣"])])) == 92
-  expect all_farms(region_with([owner], [farm("1", "Ana Horvat", 2.0, [each("០១២/៣", "12/3")])]))
-    == 84
+  expect farms_with(owner, farm("1", "Ivo Babic", 5.0, ["១/២៣"])) == 92
+  expect farms_with(owner, farm("1", "Ana Horvat", 2.0, [each("០១២/៣", "12/3")])) == 84
 }
 
 test "a zero-width space makes no other parcel or name" {

@@ -5,7 +5,7 @@ import ./decisions { Decisions }
 import ./holding { Hectares, Holding }
 import ./listing { Page, Reading }
 import ./register { Fetched }
-import ./survey { Survey, Village }
+import ./survey { Survey, Undrawn, Village }
 
 pub fn farm(id: Str, holder: Str, hectares: Hectares?, parcels: [Text] = []) -> Holding {
   Holding { id: Text(id), holder: Text(holder), hectares, parcels: copy parcels }
@@ -41,8 +41,14 @@ pub fn answers(rows: [Str]) -> Decisions {
   decisions.by_village(decisions.parse(text, codes), codes).get("V") else Decisions()
 }
 
-pub fn village_of(code: Str, land: [Holding], subsidy: [Holding]) -> Village {
-  Village { code, finding: survey.examine(complete(land), complete(subsidy)) }
+// A village that counts, with these lists and these rows of decisions.
+pub fn village_of(code: Str, land: [Holding], subsidy: [Holding], rows: [Str] = []) -> Village {
+  Village { code, finding: survey.examine(complete(land), complete(subsidy), answers(rows)) }
+}
+
+// The same, but its subsidy list broke off.
+pub fn half_read_of(code: Str, land: [Holding], subsidy: [Holding], rows: [Str] = []) -> Village {
+  Village { code, finding: survey.examine(complete(land), cut_short(subsidy), answers(rows)) }
 }
 
 pub fn village(code: Str, both: Int, land_only: Int, subsidy_only: Int) -> Village {
@@ -52,8 +58,7 @@ pub fn village(code: Str, both: Int, land_only: Int, subsidy_only: Int) -> Villa
 
 // A village whose subsidy list couldn't be read.
 pub fn half_read(code: Str, land_size: Int) -> Village {
-  land = complete(farms("L", 0, land_size))
-  Village { code, finding: survey.examine(land, cut_short([])) }
+  half_read_of(code, farms("L", 0, land_size), [])
 }
 
 // A village with one pair of holdings, which have the same name and these parcels and sizes.
@@ -73,16 +78,9 @@ pub fn weak_link(code: Str) -> Village { pair(code, [], 2.5) }
 pub fn weaker_link(code: Str) -> Village { pair(code, [], 2.0) }
 pub fn near_miss(code: Str) -> Village { pair(code, ["8", "9"], 2.5) }
 
-// A region's only village. Beside these holdings, it has 10 sure links, and 20 unrelated holdings
-// on each list.
-pub fn region_with(land: [Holding], subsidy: [Holding], rows: [Str] = []) -> Survey {
-  (owners, claimants) = (farms("A", 0, 30) + land, farms("B", 20, 50) + subsidy)
-  finding = survey.examine(complete(owners), complete(claimants), answers(rows))
-  Survey { region: "North", all_villages: 1, drawn: [Village { code: "V", finding }] }
-}
-
-pub fn all_farms(region: Survey) -> Int? {
-  if region.outcome() is :estimated(found) { found.total() } else { none }
+// A village that has 10 sure links, and 20 unrelated holdings on each list, beside these holdings.
+pub fn with_neighbors(land: [Holding], subsidy: [Holding], rows: [Str] = []) -> Village {
+  village_of("V", farms("A", 0, 30) + land, farms("B", 20, 50) + subsidy, rows)
 }
 
 // A village with 10 sure links, and tenants who each claim one of another owner's four parcels.
@@ -97,6 +95,20 @@ pub fn with_tenants(code: Str, tenants: Int) -> Village {
     List.filled_by(tenants, i => Holding { id: "T{i}", holder: "Vera Koleva", parcels: ["{i}/1"] })
 
   village_of(code, farms("L", 0, 10) + owners, farms("S", 0, 10) + claims)
+}
+
+// A region's survey. Unless `all_villages` says that it has more, every village was drawn.
+pub fn survey_of(
+  drawn: [Village],
+  all_villages: Size? = none,
+  region: Str = "North",
+  undrawn: [Undrawn] = [],
+) -> Survey {
+  Survey { region, all_villages: all_villages else drawn.size, drawn, undrawn }
+}
+
+pub fn all_farms(region: Survey) -> Int? {
+  if region.outcome() is :estimated(found) { found.total() } else { none }
 }
 
 // A holding to generate. There are few names, sizes and parcels, so that holdings often compete.

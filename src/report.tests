@@ -1,15 +1,12 @@
 import csv
 import ./examples {
-  Sketch, answers, complete, cut_short, farms, half_read, near_miss, rows_for, sketched, village,
-  weak_link, with_tenants,
+  Sketch, answers, farms, half_read, half_read_of, near_miss, rows_for, sketched, survey_of,
+  village, village_of, weak_link, with_tenants,
 }
 
-fn north() -> Survey {
-  Survey {
-    region: "North",
-    all_villages: 200,
-    drawn: [village("A", 9, 4, 5), village("B", 0, 0, 0)],
-  }
+// Its estimate is 2,000 farms, with no doubts or warnings.
+fn sound_north() -> Survey {
+  survey_of([village("A", 9, 4, 5), village("B", 0, 0, 0)], all_villages: 200)
 }
 
 test "a whole report, in which one region has too little overlap" {
@@ -35,33 +32,29 @@ test "a whole report, in which one region has too little overlap" {
 
     {assumptions}
     """
-  expect render("2027", [north(), Survey { region: "South", all_villages: 5, drawn }]) == expected
+  expect render("2027", [sound_north(), survey_of(drawn, all_villages: 5, region: "South")])
+    == expected
 }
 
 test "with an estimate for each region, there's a total and no warning" {
-  text = render("2027", [
-    north(),
-    Survey { region: "South", all_villages: 1, drawn: [village("C", 7, 2, 4)] },
-  ])
+  text = render("2027", [sound_north(), survey_of([village("C", 7, 2, 4)], region: "South")])
   expect text.contains("\nTotal       1,813         201      2,014           1,990\n")
   expect not text.contains("WARNINGS") and text.contains("the two lists are independent")
 }
 
 test "with no estimate at all, there's no total" {
-  text = render("2027", [Survey { region: "South", all_villages: 5, drawn: [half_read("D", 3)] }])
+  text = render("2027", [survey_of([half_read("D", 3)], all_villages: 5, region: "South")])
   expect text.contains("South   no estimate\n\nWARNINGS\n- South has no estimate: no village had")
 }
 
 test "a name can't send escapes to the terminal" {
-  text = render("2027", [
-    Survey { region: "\u{1b}[2J", all_villages: 1, drawn: [half_read("\u{1b}", 3)] },
-  ])
+  text = render("2027", [survey_of([half_read("\u{1b}", 3)], region: "\u{1b}[2J")])
   expect not text.contains("\u{1b}")
 }
 
 fn doubtful_north() -> Survey {
   drawn = [village("A", 8, 3, 4), near_miss("B"), weak_link("C")]
-  Survey { region: "North", all_villages: 300, drawn }
+  survey_of(drawn, all_villages: 300)
 }
 
 test "each doubtful link is shown with its effect and both of its holdings" {
@@ -89,8 +82,8 @@ test "the list of doubtful links can be shortened" {
 }
 
 test "if one village stands for a region, its error and the total's are unknown" {
-  south = Survey { region: "South", all_villages: 2, drawn: [village("C", 7, 2, 4)] }
-  expect render("2027", [north(), south]).count("unknown") == 2
+  south = survey_of([village("C", 7, 2, 4)], all_villages: 2, region: "South")
+  expect render("2027", [sound_north(), south]).count("unknown") == 2
 }
 
 test "each reason for having no estimate is given, and no figure is" {
@@ -105,14 +98,14 @@ test "each reason for having no estimate is given, and no figure is" {
       "it would be below the farms seen, with those in villages that don't count",
     ),
   )
-  text = render("2027", [Survey { region: "South", all_villages: 2, drawn }])
+  text = render("2027", [survey_of(drawn, all_villages: 2, region: "South")])
   expect text.contains("South   no estimate\n\nWARNINGS\n- South has no estimate: {reason}.\n")
 }
 
 test "a village that doesn't count is named with both registers' reasons" {
   finding = survey.examine(:incomplete("no answer", []), :incomplete("404", []))
   drawn = [village("A", 10, 0, 0), survey.Village { code: "B", finding }]
-  expect warnings([Survey { region: "South", all_villages: 2, drawn }])
+  expect warnings([survey_of(drawn, all_villages: 2, region: "South")])
     == ["Village B in South doesn't count (land register: no answer; subsidy register: 404)."]
 }
 
@@ -120,7 +113,7 @@ test "a counted village is warned of just if one list is empty and the other has
   (land, subsidy) = (each(0, 1, 9, 10, 11, 40), each(0, 1, 9, 10, 11, 40))
   (neighbor, others) = each((village("A", 10, 0, 0), 0), (half_read("A", 12), 2))
   drawn = [neighbor, village("B", 0, land, subsidy)]
-  lines = warnings([north(), Survey { region: "South", all_villages: 2, drawn }])
+  lines = warnings([sound_north(), survey_of(drawn, all_villages: 2, region: "South")])
 
   start = "Village B in South counts, but its list in the"
   expected: List<Text> = match (land, subsidy) {
@@ -145,14 +138,12 @@ test "a doubt that decides whether there's an estimate says so" {
       "score 45: an estimate if this near miss is a link",
     ),
   )
-  text = render("2027", [
-    Survey { region: "North", all_villages: 4, drawn: [village("A", 6, 0, 0), pair] },
-  ])
+  text = render("2027", [survey_of([village("A", 6, 0, 0), pair], all_villages: 4)])
   expect text.contains("{row}\n") and text.contains("- North, village B, {effect}\n")
 }
 
 test "a doubt that would change no total is counted, but isn't listed" {
-  text = render("2027", [Survey { region: "North", all_villages: 1, drawn: [weak_link("A")] }])
+  text = render("2027", [survey_of([weak_link("A")])])
   expect text.contains("North            1             no estimate")
     and not text.contains("THOSE THAT")
 }
@@ -160,8 +151,8 @@ test "a doubt that would change no total is counted, but isn't listed" {
 test "what a register left out of a doubtful holding is marked, and what it sent can't hold escapes" {
   owner = Holding { id: "L1", parcels: ["1"] }
   claimant = Holding { id: "S\u{1b}", holder: "\u{1b}[2J\nTotal", parcels: ["1\u{1b}", "1"] }
-  drawn = [village("A", 9, 4, 5), examples.village_of("\u{1b}", [owner], [claimant])]
-  text = render("\u{1b}", [Survey { region: "\u{1b}", all_villages: 2, drawn }])
+  drawn = [village("A", 9, 4, 5), village_of("\u{1b}", [owner], [claimant])]
+  text = render("\u{1b}", [survey_of(drawn, all_villages: 2, region: "\u{1b}")])
   expect text.contains("(no name)") and text.contains("(no size)")
   expect not text.contains("\u{1b}") and text.count("\nTotal") == 1
 }
@@ -195,7 +186,7 @@ fn Kind.survey(self, region: Str) -> Survey {
     ]
   }
 
-  Survey { region, all_villages: @all_villages, drawn }
+  survey_of(drawn, all_villages: @all_villages, region: region)
 }
 
 fn figures_of(kinds: [Kind]) -> Text {
@@ -232,14 +223,14 @@ test "in any mix of regions, each has its own rows and warnings, and the total a
 test "a long list of warnings or doubts is printed in full" {
   drawn =
     List.filled_by(400, i => if i % 2 == 0 { half_read("V{i}", 1) } else { weak_link("V{i}") })
-  text = render("2027", [Survey { region: "North", all_villages: 4000, drawn }], max_doubts: 200)
+  text = render("2027", [survey_of(drawn, all_villages: 4000)], max_doubts: 200)
   expect text.count("doesn't count") == 200 and text.count("if this link is wrong") == 200
   expect not text.contains("unknown")
 }
 
 // The other tests take these words from the code, so they'd pass whatever they said.
 test "the report says what independence means, and which way it's likely to be wrong" {
-  expect render("2027", [north()])
+  expect render("2027", [sound_north()])
     .replace("\n", " ")
     .contains(
       "The estimates assume that the two lists are independent: being on one makes a farm no more "
@@ -250,22 +241,13 @@ test "the report says what independence means, and which way it's likely to be w
 
 test "decisions that were applied are counted after the estimates, and the others are warned of" {
   (land, subsidy) = (farms("L", 0, 10), farms("S", 1, 11))
-  counted = survey.examine(
-    complete(land),
-    complete(subsidy),
-    answers(["L0,S10,same", "L1,S1,same", "L2,S2,different", "L99,S3,same", "S4,L4,different"]),
-  )
-  broken =
-    survey.examine(complete(land), cut_short(subsidy[..1]), answers(["L0,S1,same", "L2,S2,same"]))
-  south = Survey {
-    region: "South",
-    all_villages: 3,
-    drawn: [
-      survey.Village { code: "C", finding: counted },
-      survey.Village { code: "D", finding: broken },
-    ],
-    undrawn: [survey.Undrawn { code: "E", answers: answers(["L1,S\u{1b},different"]) }],
-  }
+  rows = ["L0,S10,same", "L1,S1,same", "L2,S2,different", "L99,S3,same", "S4,L4,different"]
+  drawn = [
+    village_of("C", land, subsidy, rows),
+    half_read_of("D", land, subsidy[..1], ["L0,S1,same", "L2,S2,same"]),
+  ]
+  undrawn = [survey.Undrawn { code: "E", answers: answers(["L1,S\u{1b},different"]) }]
+  south = survey_of(drawn, all_villages: 3, region: "South", undrawn: undrawn)
 
   expected = """
     unknown
@@ -285,7 +267,7 @@ test "decisions that were applied are counted after the estimates, and the other
     DOUBTFUL LINKS
     There are none.
     """
-  expect render("2027", [north(), south], has_decisions: true).contains(expected)
+  expect render("2027", [sound_north(), south], has_decisions: true).contains(expected)
 }
 
 test "a rounded report says so, and rounds the totals but not the errors, counts or effects" {
@@ -326,7 +308,7 @@ test "rounding doesn't take all farms below those seen, even in a village that d
   // One village of 60 farms stands for two, so there are 120.
   (left_out, all_farms) = each((0, 100), (40, 100), (41, 200), (60, 200))
   drawn = [village("A", 60, 0, 0), half_read("B", left_out)]
-  text = render("2027", [Survey { region: "North", all_villages: 2, drawn }], step: 100)
+  text = render("2027", [survey_of(drawn, all_villages: 2)], step: 100)
   expect rows_for("North", text)[1] == "North 100 0 {all_farms} unknown"
   expect rows_for("Total", text) == ["Total 100 0 {all_farms} unknown"]
 }
@@ -334,8 +316,8 @@ test "rounding doesn't take all farms below those seen, even in a village that d
 test "the last row covers the farms seen in the regions that it adds up, and in no others" {
   (farms_seen, all_farms) = each((50, 100), (51, 200))
   regions = [
-    Survey { region: "A", all_villages: 1, drawn: [village("A", 50, 0, 0)] },
-    Survey { region: "B", all_villages: 1, drawn: [village("B", farms_seen, 0, 0)] },
+    survey_of([village("A", 50, 0, 0)], region: "A"),
+    survey_of([village("B", farms_seen, 0, 0)], region: "B"),
     Kind.thin.survey("C"),
   ]
   expect rows_for("Only", render("2027", regions, step: 100))
@@ -347,7 +329,7 @@ test "a rounded figure under the doubts covers the farms that there would then b
   // near miss were a link.
   (sure, if_wrong, if_links) = each((16, 20, 20), (17, 30, 20), (18, 30, 20), (19, 30, 30))
   drawn = [village("A", sure, 0, 0), weak_link("B"), near_miss("C")]
-  text = render("2027", [Survey { region: "North", all_villages: 3, drawn }], step: 10)
+  text = render("2027", [survey_of(drawn, all_villages: 3)], step: 10)
   expect rows_for("North", text)[2] == "North 1 {if_wrong} 1 {if_links}"
 }
 
@@ -411,7 +393,7 @@ test "in any mix of regions, rounding changes its own figures and nothing else" 
 }
 
 test "pairs with a parcel in common are counted in place of saying that nothing is doubtful" {
-  regions = [Survey { region: "North", all_villages: 1, drawn: [with_tenants("A", 20)] }]
+  regions = [survey_of([with_tenants("A", 20)])]
   expected = """
     DOUBTFUL LINKS
     Unlinked pairs with a parcel in common: 20. The command review lists them.
@@ -426,9 +408,9 @@ test "pairs with a parcel in common are counted in place of saying that nothing 
 test "the pairs of all regions are counted after the table of doubts, and never rounded" {
   drawn = List.filled_by(50, i => with_tenants("V{i}", 20))
   regions = [
-    Survey { region: "East", all_villages: 50, drawn },
+    survey_of(drawn, all_villages: 50, region: "East"),
     doubtful_north(),
-    Survey { region: "South", all_villages: 1, drawn: [with_tenants("A", 3)] },
+    survey_of([with_tenants("A", 3)], region: "South"),
   ]
   (step, last_cell) = each((1, "1,809"), (100, "1,800"))
   expect render("2027", regions, step: step).contains(
@@ -446,8 +428,8 @@ test "a pair with a parcel in common isn't counted if its land or its subsidy ho
   if land_partner { subsidy.push(Holding { ..whole, parcels: ["b", "c", "d"] }) }
   if subsidy_partner { land.push(Holding { ..part, parcels: [] }) }
 
-  drawn = [examples.village_of("A", land, subsidy)]
-  expect rows_for("Unlinked", render("2027", [Survey { region: "North", all_villages: 1, drawn }]))
+  drawn = [village_of("A", land, subsidy)]
+  expect rows_for("Unlinked", render("2027", [survey_of(drawn, all_villages: 1)]))
     == if land_partner or subsidy_partner {
       []
     } else {
@@ -467,13 +449,12 @@ fn Drawn.village(self, code: Str) -> survey.Village {
   land[0].parcels.append(List.filled_by(3, i => "let {i}"))
   for i in 0..subsidy.size { subsidy[i].parcels.push("let {i}") }
 
-  finding = survey.examine(
-    complete(land),
-    if @is_cut_short { cut_short(subsidy) } else { complete(subsidy) },
-    answers(["L0,S0,{if @on_first_pair is :undecided { "" } else { @on_first_pair.name }}"]),
-  )
-
-  survey.Village { code, finding }
+  row = "L0,S0,{if @on_first_pair is :undecided { "" } else { @on_first_pair.name }}"
+  if @is_cut_short {
+    half_read_of(code, land, subsidy, [row])
+  } else {
+    village_of(code, land, subsidy, [row])
+  }
 }
 
 test "the report accounts for each row of the sheet that a clerk would have to fill in" (
@@ -482,7 +463,7 @@ test "the report accounts for each row of the sheet that a clerk would have to f
 ) {
   regions = [("East", east), ("West", west)].map(((region, villages)) => {
     drawn = List.filled_by(villages.size, i => villages[i].village("{region}{i}"))
-    Survey { region, all_villages: 3, drawn }
+    survey_of(drawn, all_villages: 3, region: region)
   })
 
   open = csv.rows(sheet.render(regions), ',')[1..].filter(row => row[4].is_empty())

@@ -1,17 +1,13 @@
-import ./examples { answers, complete, cut_short, farm, near_miss, village, weak_link }
-import ./survey { Undrawn }
-
-fn north(drawn: [Village]) -> Survey { Survey { region: "North", all_villages: 9, drawn } }
-
-fn counted(land: [Holding], subsidy: [Holding], rows: [Str] = []) -> Survey {
-  finding = survey.examine(complete(land), complete(subsidy), answers(rows))
-  north([Village { code: "V", finding }])
+import ./examples {
+  answers, farm, half_read_of, near_miss, survey_of, village, village_of, weak_link,
 }
+import ./survey { Undrawn }
 
 fn printed(region: Survey) -> List<Text> { render([region]).lines()[1..].map(line => Text(line)) }
 
-// Each row's ids, decision, status and score.
-fn summary(region: Survey) -> List<Text> {
+// Each row's ids, decision, status and score, for a village with these lists and decisions.
+fn summary(land: [Holding], subsidy: [Holding], rows: [Str] = []) -> List<Text> {
+  region = survey_of([village_of("V", land, subsidy, rows)], all_villages: 9)
   csv.rows(render([region]), ',')[1..].map(row => row[2..7].join(","))
 }
 
@@ -31,41 +27,41 @@ test "doubts are listed even if they'd change no total, and sure links aren't" {
     North,C,L1,S1,,weak link,65,Ivo Marić,Ivo Marić,2.5,2.5,7/1,
 
     """
-  expect render([north([village("A", 2, 1, 1), weak_link("C"), near_miss("B")])]) == expected
+  drawn = [village("A", 2, 1, 1), weak_link("C"), near_miss("B")]
+  expect render([survey_of(drawn, all_villages: 9)]) == expected
 }
 
 test "each tenant is listed with the owner, however low they score" {
-  expect printed(counted([ana()], tenants())) == [
+  expect printed(survey_of([village_of("V", [ana()], tenants())], all_villages: 9)) == [
     `North,V,L17,S1,,common parcel,22,"Horvat, Ana",Ivo Babić,4,1,1/1; 1/2; 1/3; 1/4,01-1`,
     `North,V,L17,S2,,common parcel,22,"Horvat, Ana",Petar Novak,4,1.25,1/1; 1/2; 1/3; 1/4,1/2`,
   ]
 }
 
 test "a link takes a holding's common parcels off the sheet, and a near miss doesn't" {
-  expect summary(counted([ana()], tenants() + [farm("S3", "Ana Horvat", 4.0, [])]))
+  expect summary([ana()], tenants() + [farm("S3", "Ana Horvat", 4.0, [])])
     == ["L17,S3,,weak link,65"]
-  expect summary(counted([ana()], tenants() + [farm("S3", "Ana Horvat", 1.0, ["1/3"])]))
+  expect summary([ana()], tenants() + [farm("S3", "Ana Horvat", 1.0, ["1/3"])])
     == ["L17,S1,,common parcel,22", "L17,S2,,common parcel,22", "L17,S3,,near miss,52"]
 }
 
 test "a parcel that either list gives to another holding isn't a common parcel" {
   neighbor = farm("X", "Vera Koleva", 9.0, ["1/1"])
-  expect summary(counted([ana(), neighbor], tenants())) == ["L17,S2,,common parcel,27"]
-  expect summary(counted([ana()], tenants() + [neighbor])) == ["L17,S2,,common parcel,22"]
+  expect summary([ana(), neighbor], tenants()) == ["L17,S2,,common parcel,27"]
+  expect summary([ana()], tenants() + [neighbor]) == ["L17,S2,,common parcel,22"]
 }
 
 test "a decided pair has just its own row" {
-  expect summary(counted([ana()], tenants(), ["L17,S2,SAME"])) == ["L17,S2,same,decided,22"]
-  expect summary(counted([ana()], tenants(), ["L17,S2,Different"]))
+  expect summary([ana()], tenants(), ["L17,S2,SAME"]) == ["L17,S2,same,decided,22"]
+  expect summary([ana()], tenants(), ["L17,S2,Different"])
     == ["L17,S1,,common parcel,22", "L17,S2,different,decided,22"]
 }
 
 test "a village that doesn't count or wasn't drawn has its decisions alone, with what's known" {
   land = [Holding { id: "L1", hectares: 0.0, parcels: ["1"] }, ana()]
-  given = answers(["L1,S1,different", "L1,S9,same", "l9,S2,same"])
-  finding = survey.examine(complete(land), cut_short(tenants()), given)
-  undrawn: List<Undrawn> = [Undrawn { code: "A", answers: answers(["L2,S1,same", "L10,S2,same"]) }]
-  expect printed(Survey { ..north([Village { code: "B", finding }]), undrawn }) == [
+  broken = half_read_of("B", land, tenants(), ["L1,S1,different", "L1,S9,same", "l9,S2,same"])
+  undrawn = [Undrawn { code: "A", answers: answers(["L2,S1,same", "L10,S2,same"]) }]
+  expect printed(survey_of([broken], all_villages: 9, undrawn: undrawn)) == [
     "North,A,L10,S2,same,decided,,,,,,,",
     "North,A,L2,S1,same,decided,,,,,,,",
     "North,B,L1,S1,different,decided,5,,Ivo Babić,,1,1,01-1",

@@ -1,9 +1,10 @@
-import ./examples { answers, complete, cut_short, farms, half_read, village }
-
-fn north(drawn: [Village]) -> Survey { Survey { region: "North", all_villages: 4, drawn } }
+import ./examples {
+  complete, cut_short, farms, half_read, half_read_of, survey_of, village, village_of,
+}
 
 test "the villages that count are pooled, and a half-read one adds to no tally" {
-  expect north([village("A", 5, 2, 1), half_read("B", 9), village("C", 4, 0, 3)]).basis() == Basis {
+  drawn = [village("A", 5, 2, 1), half_read("B", 9), village("C", 4, 0, 3)]
+  expect survey_of(drawn, all_villages: 4).basis() == Basis {
     tally: Tally { both: 9, land_only: 2, subsidy_only: 4 },
     counted_villages: 2,
     all_villages: 4,
@@ -12,19 +13,20 @@ test "the villages that count are pooled, and a half-read one adds to no tally" 
 }
 
 test "a village with no farms counts" {
-  expect north([village("A", 10, 0, 0), village("B", 0, 0, 0)]).outcome() is :estimated(found)
+  expect survey_of([village("A", 10, 0, 0), village("B", 0, 0, 0)], all_villages: 4).outcome()
+      is :estimated(found)
     and found.total() == 20
 }
 
 test "an estimate below what a half-read village showed is withheld" {
-  expect north([village("A", 10, 0, 0), half_read("B", 31)]).outcome()
+  expect survey_of([village("A", 10, 0, 0), half_read("B", 31)], all_villages: 4).outcome()
     == :withheld(:below_farms_seen)
 }
 
 test "an estimate has to cover the farms on both lists of a half-read village" {
   // A's 10 farms stand for 40, but A and B have shown 10 + 20 + 20.
-  finding = examine(complete(farms("L", 0, 20)), cut_short(farms("S", 20, 40)))
-  expect north([village("A", 10, 0, 0), Village { code: "B", finding }]).outcome()
+  broken = half_read_of("B", farms("L", 0, 20), farms("S", 20, 40))
+  expect survey_of([village("A", 10, 0, 0), broken], all_villages: 4).outcome()
     == :withheld(:below_farms_seen)
 }
 
@@ -65,24 +67,24 @@ test "whichever lists break off, each farm that was sent is seen once, and an es
   sample: Sample,
 ) {
   truth = 10 + sample.sum(sent => sent.both + sent.land_only + sent.subsidy_only)
-  region = north(sample.map(sent => sent.village()) + [village("A", 10, 0, 0)])
+  region = survey_of(sample.map(sent => sent.village()) + [village("A", 10, 0, 0)], all_villages: 4)
   expect region.basis().tally.seen() + region.basis().farms_left_out == truth
   if region.outcome() is :estimated(found) { expect found.total() >= truth }
 }
 
 test "a pair that's the same counts toward the overlap that an estimate needs" {
-  (land, subsidy) = (complete(farms("L", 0, 7)), complete(farms("S", 1, 8)))
-  expect north([Village { code: "A", finding: examine(land, subsidy) }]).outcome()
+  (land, subsidy) = (farms("L", 0, 7), farms("S", 1, 8))
+  expect survey_of([village_of("A", land, subsidy)], all_villages: 4).outcome()
     == :withheld(:too_little_overlap)
 
-  finding = examine(land, subsidy, answers(["L0,S7,same"]))
-  expect north([Village { code: "A", finding }]).outcome() is :estimated(found)
+  decided = village_of("A", land, subsidy, ["L0,S7,same"])
+  expect survey_of([decided], all_villages: 4).outcome() is :estimated(found)
     and found.total() == 28
 }
 
 test "decisions change the farms seen in a village that doesn't count, and no tally" {
   (row, seen) = each(("L0,S3,same", 3), ("L1,S1,different", 5), ("L0,S4,same", 4))
-  finding = examine(complete(farms("L", 0, 3)), cut_short(farms("S", 1, 4)), answers([row]))
-  basis = north([Village { code: "A", finding }]).basis()
+  broken = half_read_of("A", farms("L", 0, 3), farms("S", 1, 4), [row])
+  basis = survey_of([broken], all_villages: 4).basis()
   expect basis.farms_left_out == seen and basis.tally == Tally {}
 }

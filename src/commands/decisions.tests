@@ -121,51 +121,42 @@ test "however the decisions are dealt to files, they're followed, warned of or r
 
 const good_file = "{decisions_header}N2,L2,S2,same\n"
 
-test "a bad file of decisions is refused before the settings" {
-  (text, message) = each(
-    ("village,land_id,decision\nN1,L1,same\n", "it has no column subsidy_id"),
-    ("{decisions_header}N1,,S1,same\n", "line 2: land_id is empty"),
-    (
-      "{decisions_header}N1,L1,S1,same\nN1,L2,S2\n",
-      `"a row has a different number of cells than the header, on line 3"`,
-    ),
-    (
-      "{decisions_header}N1,L1,S1,same\nN1,L2,S2,maybe\n",
-      "line 3: maybe is neither same nor different",
-    ),
-    ("{decisions_header}N1,L1,S1,same\nN9,L1,S1,different\n", "the village N9 isn't in the frame"),
-    (
-      "{decisions_header}N1,L14,S41,same\nN2,L2,S2,same\n N1\u{200b},L14,S41,Different\n",
-      "in village N1, L14 and S41 are both same and different",
-    ),
-    (
-      "{decisions_header}N1,L17,S1,same\nN1,L17,S2,SAME\n",
-      "in village N1, the land holding L17 is the same as two others",
-    ),
-    (
-      "{decisions_header}N2,L1,S23,same\nN1,L1,S1,same\nN2,L2,S23,same\n",
-      "in village N2, the subsidy holding S23 is the same as two others",
-    ),
-  )
-  with_settings([], () => {
-    write_file("answers.csv", text)
-    expect run_command("{each("estimate", "review")} frame.csv --seed 2027 --decisions answers.csv")
-      == CommandResult { exit_code: 2, stderr: "farms: answers.csv: {message}\n" }
-  })
-}
+// Each file's text, and why it's refused.
+const bad_files: List<(Text, Text)> = [
+  ("village,land_id,decision\nN1,L1,same\n", "it has no column subsidy_id"),
+  (
+    "{decisions_header}N1,L1,S1,same\nN1,L2,S2\n",
+    `"a row has a different number of cells than the header, on line 3"`,
+  ),
+  ("{decisions_header}N1,,S1,same\n", "line 2: land_id is empty"),
+  (
+    "{decisions_header}N1,L1,S1,same\nN1,L2,S2,maybe\n",
+    "line 3: maybe is neither same nor different",
+  ),
+  ("{decisions_header}N1,L1,S1,same\nN9,L1,S1,different\n", "the village N9 isn't in the frame"),
+  (
+    "{decisions_header}N1,L14,S41,same\nN2,L2,S2,same\n N1\u{200b},L14,S41,Different\n",
+    "in village N1, L14 and S41 are both same and different",
+  ),
+  (
+    "{decisions_header}N1,L17,S1,same\nN1,L17,S2,SAME\n",
+    "in village N1, the land holding L17 is the same as two others",
+  ),
+  (
+    "{decisions_header}N2,L1,S23,same\nN1,L1,S1,same\nN2,L2,S23,same\n",
+    "in village N2, the subsidy holding S23 is the same as two others",
+  ),
+]
 
-test "a file that's bad by itself is refused by name, wherever it stands" {
-  (text, message) = each(
-    ("{decisions_header}N1,L1,S1,maybe\n", "line 2: maybe is neither same nor different"),
-    ("village,land_id,decision\nN1,L1,same\n", "it has no column subsidy_id"),
-    ("{decisions_header}N9,L1,S1,different\n", "the village N9 isn't in the frame"),
-    (
-      "{decisions_header}N1,L1,S1,same\nN1,L1,S1,different\n",
-      "in village N1, L1 and S1 are both same and different",
-    ),
-  )
-  var files: List<(Text, Text)> = [("east.csv", good_file), ("west.csv", good_file)]
-  files.insert(each(0, 1, 2), ("hill.csv", text))
+test "a file that's bad by itself is refused by name before the settings, wherever it stands" {
+  (text, message) = bad_files[each(0..bad_files.size)]
+  var files: List<(Text, Text)> = if each(false, true) {
+    [("east.csv", good_file), ("west.csv", good_file)]
+  } else {
+    []
+  }
+
+  files.insert(each(0..=files.size), ("hill.csv", text))
   with_settings([], () => {
     expect run_with_files(each(estimate_command, review_command), files)
       == CommandResult { exit_code: 2, stderr: "farms: hill.csv: {message}\n" }

@@ -85,11 +85,14 @@ class Registers(http.server.BaseHTTPRequestHandler):
 
 
 def start(port, handler=Registers):
-    """Serves until this process ends, and returns the settings that the command needs."""
+    """Serves until this process ends, and returns the settings that the command needs.
+
+    Port 0 stands for any free one.
+    """
     http.server.ThreadingHTTPServer.request_queue_size = 64
     server = http.server.ThreadingHTTPServer(("127.0.0.1", port), handler)
     threading.Thread(target=server.serve_forever, daemon=True).start()
-    url = f"http://127.0.0.1:{port}"
+    url = f"http://127.0.0.1:{server.server_port}"
     return {"LAND_URL": f"{url}/land", "SUBSIDY_URL": f"{url}/subsidy"}
 
 

@@ -16,6 +16,7 @@ import ./rounding { Step }
 import ./sample { SampleSize }
 import ./sheet
 import ./survey { Survey, Undrawn, Village }
+import ./warnings { warnings }
 
 // Each register gets no more than this many calls at a time.
 const villages_at_once = 4
@@ -232,7 +233,7 @@ fn print_estimate(regions: [Region], draw: Draw, answers: ByVillage?, layout: La
   has_decisions = answers is not none
   print(report.render(draw.seed, surveys, layout.doubts, has_decisions, layout.round))
 
-  if report.warnings(surveys).is_empty() { 0 } else { io.report(1, "farms: see the warnings") }
+  if warnings(surveys).is_empty() { 0 } else { io.report(1, "farms: see the warnings") }
 }
 
 fn print_sheet(regions: [Region], draw: Draw, answers: ByVillage?) -> u8 {
@@ -258,12 +259,12 @@ fn print_sheet(regions: [Region], draw: Draw, answers: ByVillage?) -> u8 {
   surveys = survey_all(regions, draw, answers)
   print(sheet.render(surveys))
 
-  warnings = report.warnings(surveys)
-  for warning in warnings {
+  lines = warnings(surveys)
+  for warning in lines {
     io.print_error("farms: {printf.replace_control_chars(warning)}")
   }
 
-  if warnings.is_empty() { 0 } else { 1 }
+  if lines.is_empty() { 0 } else { 1 }
 }
 
 fn run(command: Command) -> u8 {

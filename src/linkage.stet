@@ -42,7 +42,7 @@ pub type Linkage {
   pub readonly pairs: List<Pair>,
   pub readonly more_links_if_reversed: List<Int>,  // one for each pair
   pub readonly decided: List<Decided>,
-  pub readonly with_common_parcel: Set<(Size, Size)>,  // whether or not they're paired
+  with_common_parcel: Set<(Size, Size)>,  // whether or not they're paired
 }
   claim every pair in @pairs { pair.land < @land.size and pair.subsidy < @subsidy.size }
   claim @more_links_if_reversed.size == @pairs.size
@@ -304,4 +304,29 @@ pub fn Linkage.link_count(self) -> Size {
   claim result <= @land.size and result <= @subsidy.size
 
   @pairs.count(pair => pair.is_link())
+}
+
+// Why a clerk should look at an undecided pair.
+pub type OpenReason = weak_link | near_miss | common_parcel
+
+// The undecided pairs that a clerk should look at, by their holdings' positions.
+pub fn Linkage.open_pairs(self) -> Map<(Size, Size), OpenReason> {
+  links = @pairs.filter(pair => pair.is_link())
+  linked_land = Set.of(links.map(pair => pair.land))
+  linked_subsidy = Set.of(links.map(pair => pair.subsidy))
+  decided = Set.of(@decided.filter_map(one => (try one.land, try one.subsidy)))
+
+  var open = Map<(Size, Size), OpenReason>()
+  for (i, j) in @with_common_parcel {
+    if linked_land.has(i) or linked_subsidy.has(j) or decided.has((i, j)) { continue }
+    open[(i, j)] = :common_parcel
+  }
+
+  // A near miss may have a common parcel too, and is then shown as a near miss.
+  for pair in @pairs {
+    if not pair.is_doubt() { continue }
+    open[(pair.land, pair.subsidy)] = if pair.is_link() { :weak_link } else { :near_miss }
+  }
+
+  open
 }

@@ -7,7 +7,6 @@ import ./evidence { link_score, sure_score }
 import ./holding { Holding }
 import ./precision
 import ./rounding { Step }
-import ./sheet
 import ./survey { Survey }
 import ./warnings { warnings }
 
@@ -179,36 +178,39 @@ fn warning_section(surveys: [Survey]) -> Text {
 }
 
 fn doubt_section(surveys: [Survey], step: Step) -> Text {
-  var rows: List<List<Text>> = [
-    ["Region", "Weak links", "Farms if all are wrong", "Near misses", "Farms if all are links"],
-  ]
-  for region in surveys {
-    doubtful = doubts.in_region(region)
-    if doubtful.is_empty() { continue }
-    weak_links = doubtful.count(doubt => doubt.is_link)
-    near_misses = doubtful.size - weak_links
-    rows.push([
-      region.region,
-      weak_links.with_commas(),
-      total_with(region, -weak_links, step),
-      near_misses.with_commas(),
-      total_with(region, near_misses, step),
-    ])
-  }
-
-  last_line = common_parcel_line(surveys)
-  if rows.size == 1 {
-    return "DOUBTFUL LINKS\n" + (last_line else "There are none.\n")
-  }
-
-  "DOUBTFUL LINKS (a score of {link_score} makes a link, and {sure_score} a sure one)\n"
-    + number_table(rows)
-    + (last_line else "")
+  rows = surveys.filter_map(region => doubt_row(region, step))
+  scores = " (a score of {link_score} makes a link, and {sure_score} a sure one)"
+  heading = if rows.is_empty() { "DOUBTFUL LINKS" } else { "DOUBTFUL LINKS" + scores }
+  body = doubt_table(rows) + common_parcel_line(surveys)
+  "{heading}\n{if body.is_empty() { "There are none.\n" } else { body }}"
 }
 
-fn common_parcel_line(surveys: [Survey]) -> Text? {
-  pairs = sheet.common_parcel_rows(surveys)
-  if pairs == 0 { return none }
+fn doubt_table(rows: [List<Text>]) -> Text {
+  if rows.is_empty() { return "" }
+  header: List<List<Text>> = [
+    ["Region", "Weak links", "Farms if all are wrong", "Near misses", "Farms if all are links"],
+  ]
+  number_table(header + rows)
+}
+
+// A region without doubts has no row.
+fn doubt_row(region: Survey, step: Step) -> List<Text>? {
+  doubtful = doubts.in_region(region)
+  if doubtful.is_empty() { return none }
+  weak_links = doubtful.count(doubt => doubt.is_link)
+  near_misses = doubtful.size - weak_links
+  [
+    region.region,
+    weak_links.with_commas(),
+    total_with(region, -weak_links, step),
+    near_misses.with_commas(),
+    total_with(region, near_misses, step),
+  ]
+}
+
+fn common_parcel_line(surveys: [Survey]) -> Text {
+  pairs = surveys.sum(region => region.common_parcel_pairs())
+  if pairs == 0 { return "" }
   "Unlinked pairs with a parcel in common: {pairs.with_commas()}. The command review lists them.\n"
 }
 

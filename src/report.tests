@@ -3,6 +3,7 @@ import ./examples {
   Sketch, answers, farms, half_read, half_read_of, near_miss, rows_for, sketched, survey_of,
   village, village_of, weak_link, with_tenants,
 }
+import ./sheet
 
 // Its estimate is 2,000 farms, with no doubts or warnings.
 fn sound_north() -> Survey {

@@ -4,7 +4,7 @@ import ./decisions { Ids, Verdict }
 import ./evidence
 import ./frame { trimmed }
 import ./holding { Holding }
-import ./linkage { Linkage }
+import ./linkage { OpenReason }
 import ./survey { Survey, Village }
 
 const columns: List<Text> = [
@@ -12,7 +12,7 @@ const columns: List<Text> = [
   "subsidy_holder", "land_hectares", "subsidy_hectares", "land_parcels", "subsidy_parcels",
 ]
 
-type Status = weak_link | near_miss | common_parcel | decided(Verdict)
+type Status = open(OpenReason) | decided(Verdict)
 
 // A pair of one village. A decided one may lack holdings, and then has no score.
 data Row {
@@ -33,14 +33,6 @@ pub fn render(surveys: [Survey]) -> Text {
   }
 
   writer.take_text()
-}
-
-// Counts them without making the rows, whose scores are slow to work out.
-pub fn common_parcel_rows(surveys: [Survey]) -> Int {
-  surveys.sum(region => region.drawn.sum(village => {
-    :counted(found) = village.finding else return 0
-    open_pairs(found).count((_, status) => status is :common_parcel)
-  }))
 }
 
 fn region_rows(region: Survey) -> List<Row> {
@@ -116,46 +108,22 @@ fn village_rows(village: Village) -> List<Row> {
   })
 
   if village.finding is not :counted(_) { return rows }
-  for (i, j), status in open_pairs(found) {
+  for (i, j), reason in found.open_pairs() {
     (land, subsidy) = (found.land[i], found.subsidy[j])
     ids = Ids { land: land.id, subsidy: subsidy.id }
     score = evidence.in_full(owners[i], claimants[j]).score()
-    rows.push(Row { village: village.code, ids, status, score, land, subsidy })
+    rows.push(Row { village: village.code, ids, status: :open(reason), score, land, subsidy })
   }
 
   rows
 }
 
-// The undecided pairs that a clerk should look at, by their holdings' positions.
-fn open_pairs(found: Linkage) -> Map<(Size, Size), Status> {
-  claim every _, status in result { status is not :decided(_) }
-
-  links = found.pairs.filter(pair => pair.is_link())
-  linked_land = Set.of(links.map(pair => pair.land))
-  linked_subsidy = Set.of(links.map(pair => pair.subsidy))
-  decided = Set.of(found.decided.filter_map(one => (try one.land, try one.subsidy)))
-
-  var open = Map<(Size, Size), Status>()
-  for (i, j) in found.with_common_parcel {
-    if linked_land.has(i) or linked_subsidy.has(j) or decided.has((i, j)) { continue }
-    open[(i, j)] = :common_parcel
-  }
-
-  // A near miss may have a common parcel too, and is then shown as a near miss.
-  for pair in found.pairs {
-    if not pair.is_doubt() { continue }
-    open[(pair.land, pair.subsidy)] = if pair.is_link() { :weak_link } else { :near_miss }
-  }
-
-  open
-}
-
 // The village and the ids get no mark, since they have to be read back exactly.
 fn cells(region: Str, row: Row) -> List<Text> {
   (decision, status) = match row.status {
-    :weak_link => ("", "weak link")
-    :near_miss => ("", "near miss")
-    :common_parcel => ("", "common parcel")
+    :open(:weak_link) => ("", "weak link")
+    :open(:near_miss) => ("", "near miss")
+    :open(:common_parcel) => ("", "common parcel")
     :decided(verdict) => (verdict.name, "decided")
   }
 

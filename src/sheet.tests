@@ -86,7 +86,7 @@ test "a name or a parcel that could be a formula is marked, and an id isn't" {
   row = Row {
     village: sent,
     ids: Ids { land: sent, subsidy: sent },
-    status: :near_miss,
+    status: :open(:near_miss),
     land: entry,
     subsidy: entry,
   }

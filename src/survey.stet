@@ -58,6 +58,14 @@ pub fn Survey.applied(self, verdict: Verdict) -> Int {
   })
 }
 
+// How many pairs are open just for a parcel in common, in the villages that count.
+pub fn Survey.common_parcel_pairs(self) -> Int {
+  @drawn.sum(village => {
+    :counted(found) = village.finding else return 0
+    found.open_pairs().count((_, reason) => reason is :common_parcel)
+  })
+}
+
 // Returns one for each village that counts.
 pub fn Survey.tallies(self) -> List<Tally> {
   claim result.size == @drawn.count(village => village.finding is :counted(_))

@@ -35,26 +35,26 @@ pub Refusal is Shown {
   }
 }
 
-// One village's decisions, which can all be followed at once.
-pub type Decisions {
-  pub readonly verdicts: Map<Ids, Verdict> = Map(),
+// The verdicts on one village's pairs, which can all be followed at once.
+pub type Verdicts {
+  pub readonly by_pair: Map<Ids, Verdict> = Map(),
   linked_land: Set<Text> = Set(),
   linked_subsidy: Set<Text> = Set(),
 }
   // No holding is the same as two others.
-  claim every one, first in @verdicts {
-    every other, second in @verdicts {
+  claim every one, first in @by_pair {
+    every other, second in @by_pair {
       if first is :same and second is :same { not are_rivals(one, other) }
     }
   }
 
   claim every id: Text {
-    @linked_land.has(id) == any ids, verdict in @verdicts { verdict is :same and ids.land == id }
+    @linked_land.has(id) == any ids, verdict in @by_pair { verdict is :same and ids.land == id }
   }
 
   claim every id: Text {
     @linked_subsidy.has(id)
-      == any ids, verdict in @verdicts { verdict is :same and ids.subsidy == id }
+      == any ids, verdict in @by_pair { verdict is :same and ids.subsidy == id }
   }
 
 // Two pairs that have just one holding in common.
@@ -62,15 +62,15 @@ spec fn are_rivals(one: Ids, other: Ids) -> Bool {
   (one.land == other.land) != (one.subsidy == other.subsidy)
 }
 
-pub fn Decisions.new() -> Decisions { Decisions {} }
+pub fn Verdicts.new() -> Verdicts { Verdicts {} }
 
-pub fn Decisions.about(self, land_id: Str, subsidy_id: Str) -> Verdict? {
-  @verdicts.get(Ids { land: land_id, subsidy: subsidy_id })
+pub fn Verdicts.about(self, land_id: Str, subsidy_id: Str) -> Verdict? {
+  @by_pair.get(Ids { land: land_id, subsidy: subsidy_id })
 }
 
-fn Decisions.add(edit self, decision: Decision) {
+fn Verdicts.add(edit self, decision: Decision) {
   // A decision is refused just if it contradicts an earlier one.
-  claim fails == any earlier, verdict in (old @verdicts) {
+  claim fails == any earlier, verdict in (old @by_pair) {
     if earlier == decision.ids {
       verdict != decision.verdict
     } else {
@@ -80,13 +80,13 @@ fn Decisions.add(edit self, decision: Decision) {
 
   claim if succeeds {
     every ids: Ids {
-      @verdicts.get(ids)
-        == if ids == decision.ids { some(decision.verdict) } else { (old @verdicts).get(ids) }
+      @by_pair.get(ids)
+        == if ids == decision.ids { some(decision.verdict) } else { (old @by_pair).get(ids) }
     }
   }
 
   (village, ids) = (decision.village[..], decision.ids)
-  if @verdicts.get(ids) is some(earlier) {
+  if @by_pair.get(ids) is some(earlier) {
     if earlier != decision.verdict { fail Refusal.both_ways(village, ids) }
     return
   }
@@ -101,36 +101,36 @@ fn Decisions.add(edit self, decision: Decision) {
     @linked_subsidy.add(ids.subsidy)
   }
 
-  @verdicts[ids] = decision.verdict
+  @by_pair[ids] = decision.verdict
 }
 
 // Each village's decisions, by its code.
-pub type ByVillage = Map<Text, Decisions>
+pub type ByVillage = Map<Text, Verdicts>
 
 // Reads CSV with the columns village, land_id, subsidy_id and decision. It refuses a file that's
 // bad by itself, so all that can go wrong when files are put together is a clash between them.
 pub fn parse(text: Str, codes: Set<Text>) -> List<Decision> {
-  claim if succeeds { result == rows(text) }
+  claim if succeeds { result == read_rows(text) }
 
-  decided = rows(text)
-  _ = by_village(decided, codes)
-  decided
+  rows = read_rows(text)
+  _ = by_village(rows, codes)
+  rows
 }
 
 pub spec fn is_kept(decision: Decision, villages: ByVillage) -> Bool {
   villages.get(decision.village) is some(found)
-    and found.verdicts.get(decision.ids) == decision.verdict
+    and found.by_pair.get(decision.ids) == decision.verdict
 }
 
-pub fn by_village(decided: [Decision], codes: Set<Text>) -> ByVillage {
+pub fn by_village(rows: [Decision], codes: Set<Text>) -> ByVillage {
   // The result has every decision, and no other.
   claim if succeeds {
-    every decision in decided { is_kept(decision, result) }
+    every decision in rows { is_kept(decision, result) }
   }
 
   claim if succeeds {
     every village, found in result {
-      every ids, verdict in found.verdicts { decided.has(Decision { village, ids, verdict }) }
+      every ids, verdict in found.by_pair { rows.has(Decision { village, ids, verdict }) }
     }
   }
 
@@ -140,15 +140,15 @@ pub fn by_village(decided: [Decision], codes: Set<Text>) -> ByVillage {
   }
 
   var villages = ByVillage()
-  for at, decision in decided {
-    invariant every earlier in decided[..at] { is_kept(earlier, villages) }
+  for at, decision in rows {
+    invariant every earlier in rows[..at] { is_kept(earlier, villages) }
     invariant every village, found in villages {
       codes.has(village)
-        and every ids, verdict in found.verdicts { decided.has(Decision { village, ids, verdict }) }
+        and every ids, verdict in found.by_pair { rows.has(Decision { village, ids, verdict }) }
     }
 
     if not codes.has(decision.village) { fail Refusal.unknown_village(decision.village) }
-    villages.get_or_insert(decision.village, Decisions()).add(decision)
+    villages.get_or_insert(decision.village, Verdicts()).add(decision)
   }
 
   villages
@@ -156,13 +156,13 @@ pub fn by_village(decided: [Decision], codes: Set<Text>) -> ByVillage {
 
 // Returns the rows whose decision isn't blank. `csv.decode` would refuse a sheet to which two
 // clerks have each added a column of notes with the same name.
-fn rows(text: Str) -> List<Decision> {
+fn read_rows(text: Str) -> List<Decision> {
   var reader = csv.reader(text, ',')
   header: List<Text> = if reader.next() { reader.row.map(name => Text(trimmed(name))) } else { [] }
   (village, land_id) = (column(header, "village"), column(header, "land_id"))
   (subsidy_id, decision) = (column(header, "subsidy_id"), column(header, "decision"))
 
-  var decided = List<Decision>()
+  var rows = List<Decision>()
   while reader.next() {
     (cells, line) = (reader.row, reader.line)
     if cells.size != header.size { fail csv.ParseError { line, kind: :wrong_cell_count } }
@@ -174,10 +174,10 @@ fn rows(text: Str) -> List<Decision> {
     ids = Ids { land: cells[land_id], subsidy: cells[subsidy_id] }
     if ids.land.is_empty() { fail Refusal.empty_id(line, "land_id") }
     if ids.subsidy.is_empty() { fail Refusal.empty_id(line, "subsidy_id") }
-    decided.push(Decision { village: trimmed(cells[village]), ids, verdict })
+    rows.push(Decision { village: trimmed(cells[village]), ids, verdict })
   }
 
-  decided
+  rows
 }
 
 fn column(header: [Text], name: Text) -> Size {

@@ -5,7 +5,7 @@ fn kept(text: Str) -> List<Text> {
   codes = frame.village_codes(frame.parse("region,village\nNorth,N1\nNorth,N2\nSouth,W1\n"))
   var lines = List<Text>()
   for village, found in by_village(parse(text, codes), codes) {
-    for ids, verdict in found.verdicts {
+    for ids, verdict in found.by_pair {
       lines.push("{village}:{ids.land}:{ids.subsidy}:{verdict.name}")
     }
   }

@@ -1,7 +1,7 @@
 // Made-up villages for the other tests.
 import json { RawJson }
 import unicode
-import ./decisions { Decisions }
+import ./decisions { Verdicts }
 import ./holding { Hectares, Holding }
 import ./listing { Page, Reading }
 import ./register { Fetched }
@@ -34,21 +34,21 @@ pub fn complete(holdings: [Holding]) -> Fetched {
 // A list that broke off after these holdings.
 pub fn cut_short(holdings: [Holding]) -> Fetched { :incomplete("it timed out", copy holdings) }
 
-// One village's decisions, from rows such as "L1,S1,same".
-pub fn answers(rows: [Str]) -> Decisions {
+// One village's verdicts, from rows such as "L1,S1,same".
+pub fn verdicts_of(rows: [Str]) -> Verdicts {
   text = "village,land_id,subsidy_id,decision\n" + rows.map(row => "V,{row}\n").join("")
   codes = Set<Text>.of(["V"])
-  decisions.by_village(decisions.parse(text, codes), codes).get("V") else Decisions()
+  decisions.by_village(decisions.parse(text, codes), codes).get("V") else Verdicts()
 }
 
 // A village that counts, with these lists and these rows of decisions.
 pub fn village_of(code: Str, land: [Holding], subsidy: [Holding], rows: [Str] = []) -> Village {
-  Village { code, finding: survey.examine(complete(land), complete(subsidy), answers(rows)) }
+  Village { code, finding: survey.examine(complete(land), complete(subsidy), verdicts_of(rows)) }
 }
 
 // The same, but its subsidy list broke off.
 pub fn half_read_of(code: Str, land: [Holding], subsidy: [Holding], rows: [Str] = []) -> Village {
-  Village { code, finding: survey.examine(complete(land), cut_short(subsidy), answers(rows)) }
+  Village { code, finding: survey.examine(complete(land), cut_short(subsidy), verdicts_of(rows)) }
 }
 
 pub fn village(code: Str, both: Int, land_only: Int, subsidy_only: Int) -> Village {

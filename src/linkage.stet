@@ -1,5 +1,5 @@
 // Decides which holdings of a village are the same farm in both registers.
-import ./decisions { Decisions, Ids, Verdict }
+import ./decisions { Verdicts, Ids, Verdict }
 import ./evidence { Evidence, Profile, link_score, sure_score }
 import ./holding { Holding }
 import ./relinking
@@ -32,16 +32,16 @@ fn Pair.rank(self) -> Int {
 }
 
 // A decision, with the positions of those of its holdings that were read.
-pub data Decided { ids: Ids, verdict: Verdict, land: Size?, subsidy: Size? }
+pub data Located { ids: Ids, verdict: Verdict, land: Size?, subsidy: Size? }
 
-pub fn Decided.is_applied(self) -> Bool { @land is not none and @subsidy is not none }
+pub fn Located.is_applied(self) -> Bool { @land is not none and @subsidy is not none }
 
 pub type Linkage {
   pub readonly land: List<Holding>,
   pub readonly subsidy: List<Holding>,
   pub readonly pairs: List<Pair>,
   pub readonly more_links_if_reversed: List<Int>,  // one for each pair
-  pub readonly decided: List<Decided>,
+  pub readonly located: List<Located>,
   with_common_parcel: Set<(Size, Size)>,  // whether or not they're paired
 }
   claim every pair in @pairs { pair.land < @land.size and pair.subsidy < @subsidy.size }
@@ -55,7 +55,7 @@ pub type Linkage {
 pub fn link(
   land_list: [Holding],
   subsidy_list: [Holding],
-  answers: Decisions = Decisions(),
+  verdicts: Verdicts = Verdicts(),
 ) -> Linkage {
   claim is_permutation(result.land, land_list) and is_permutation(result.subsidy, subsidy_list)
 
@@ -68,22 +68,22 @@ pub fn link(
   claim every i, owner in evidence.profiles(result.land) {
     every j, claimant in evidence.profiles(result.subsidy) {
       if evidence.compare(owner, claimant) is some(offer)
-          and answers.about(result.land[i].id, result.subsidy[j].id) is none {
+          and verdicts.about(result.land[i].id, result.subsidy[j].id) is none {
         is_matched_by(Pair { land: i, subsidy: j, evidence: offer }, result.pairs)
       }
     }
   }
 
   // Every decision is recorded, and no other. It's applied just if both its holdings were read.
-  claim records(result.decided, answers, result.land, result.subsidy)
+  claim records(result.located, verdicts, result.land, result.subsidy)
 
   // Two holdings that are said to be the same are linked to each other.
-  claim every decided in result.decided {
-    if decided.is_applied() and decided.verdict is :same {
+  claim every one in result.located {
+    if one.is_applied() and one.verdict is :same {
       any pair in result.pairs {
         pair.is_link()
-          and result.land[pair.land].id == decided.ids.land
-          and result.subsidy[pair.subsidy].id == decided.ids.subsidy
+          and result.land[pair.land].id == one.ids.land
+          and result.subsidy[pair.subsidy].id == one.ids.subsidy
       }
     }
   }
@@ -91,16 +91,16 @@ pub fn link(
   // Two that are said to be different are never paired, and a pair is confirmed just if it's said
   // to be the same.
   claim every pair in result.pairs {
-    follows(pair, answers.about(result.land[pair.land].id, result.subsidy[pair.subsidy].id))
+    follows(pair, verdicts.about(result.land[pair.land].id, result.subsidy[pair.subsidy].id))
   }
 
   // Ties go to the lowest ids, and not to whichever holding a server happened to send first.
   land = land_list.sorted_by(holding => holding.id[..])
   subsidy = subsidy_list.sorted_by(holding => holding.id[..])
 
-  decided = locate(answers, land, subsidy)
+  located = locate(verdicts, land, subsidy)
   (owners, claimants) = (evidence.profiles(land), evidence.profiles(subsidy))
-  var ranked = offers(land, subsidy, owners, claimants, answers, decided)
+  var ranked = offers(land, subsidy, owners, claimants, verdicts, located)
   ranked.sort_by_int(pair => -pair.rank())
   pairs = one_to_one(ranked)
 
@@ -120,7 +120,7 @@ pub fn link(
   proof pigeonhole_in_range(pairs, pair => pair.subsidy, 0, subsidy.size)
   more_links_if_reversed = relinking.more_links_if_reversed(ranked, pairs, land.size, subsidy.size)
   with_common_parcel = evidence.with_common_parcel(owners, claimants)
-  Linkage { land, subsidy, pairs, more_links_if_reversed, decided, with_common_parcel }
+  Linkage { land, subsidy, pairs, more_links_if_reversed, located, with_common_parcel }
 }
 
 // The pairs that are said to be the same, and the undecided ones that score 40 or more.
@@ -129,27 +129,27 @@ fn offers(
   subsidy: [Holding],
   owners: [Profile],
   claimants: [Profile],
-  answers: Decisions,
-  decided: [Decided],
+  verdicts: Verdicts,
+  located: [Located],
 ) -> List<Pair> {
   proved require owners.size == land.size and claimants.size == subsidy.size
-  proved require records(decided, answers, land, subsidy)
+  proved require records(located, verdicts, land, subsidy)
 
   claim every pair in result {
     has_own_evidence(pair, owners, claimants)
-      and follows(pair, answers.about(land[pair.land].id, subsidy[pair.subsidy].id))
+      and follows(pair, verdicts.about(land[pair.land].id, subsidy[pair.subsidy].id))
   }
 
   claim every i, owner in owners {
     every j, claimant in claimants {
       if evidence.compare(owner, claimant) is some(offer)
-          and answers.about(land[i].id, subsidy[j].id) is none {
+          and verdicts.about(land[i].id, subsidy[j].id) is none {
         result.has(Pair { land: i, subsidy: j, evidence: offer })
       }
     }
   }
 
-  claim every one in decided {
+  claim every one in located {
     if one.is_applied() and one.verdict is :same {
       any pair in result {
         pair.is_confirmed and one.land == pair.land and one.subsidy == pair.subsidy
@@ -158,16 +158,16 @@ fn offers(
   }
 
   var pairs = candidates(owners, claimants)
-  pairs.retain(pair => answers.about(land[pair.land].id, subsidy[pair.subsidy].id) is none)
-  pairs + confirmed(decided, owners, claimants)
+  pairs.retain(pair => verdicts.about(land[pair.land].id, subsidy[pair.subsidy].id) is none)
+  pairs + confirmed(located, owners, claimants)
 }
 
-fn locate(answers: Decisions, land: [Holding], subsidy: [Holding]) -> List<Decided> {
-  claim records(result, answers, land, subsidy)
+fn locate(verdicts: Verdicts, land: [Holding], subsidy: [Holding]) -> List<Located> {
+  claim records(result, verdicts, land, subsidy)
 
   (in_land, in_subsidy) = (positions(land), positions(subsidy))
-  answers.verdicts.map((ids, verdict) => {
-    Decided { ids, verdict, land: in_land.get(ids.land), subsidy: in_subsidy.get(ids.subsidy) }
+  verdicts.by_pair.map((ids, verdict) => {
+    Located { ids, verdict, land: in_land.get(ids.land), subsidy: in_subsidy.get(ids.subsidy) }
   })
 }
 
@@ -180,20 +180,20 @@ fn positions(holdings: [Holding]) -> Map<Text, Size> {
   by_id
 }
 
-fn confirmed(decided: [Decided], owners: [Profile], claimants: [Profile]) -> List<Pair> {
+fn confirmed(located: [Located], owners: [Profile], claimants: [Profile]) -> List<Pair> {
   claim every pair in result {
-    pair.is_confirmed and has_own_evidence(pair, owners, claimants) and any one in decided {
+    pair.is_confirmed and has_own_evidence(pair, owners, claimants) and any one in located {
       one.verdict is :same and one.land == pair.land and one.subsidy == pair.subsidy
     }
   }
 
-  claim every one in decided {
+  claim every one in located {
     if one.is_applied() and one.verdict is :same {
       any pair in result { one.land == pair.land and one.subsidy == pair.subsidy }
     }
   }
 
-  decided.filter_map(decision => {
+  located.filter_map(decision => {
     if decision.verdict is :different { return none }
     (i, j) = (try decision.land, try decision.subsidy)
     found = evidence.in_full(owners[i], claimants[j])
@@ -274,14 +274,14 @@ spec fn follows(pair: Pair, verdict: Verdict?) -> Bool {
 }
 
 pub spec fn records(
-  decided: [Decided],
-  answers: Decisions,
+  located: [Located],
+  verdicts: Verdicts,
   land: [Holding],
   subsidy: [Holding],
 ) -> Bool {
-  decided.size == answers.verdicts.size and every at, one in decided {
-    one.ids == answers.verdicts.key_at(at)
-      and one.verdict == answers.verdicts.value_at(at)
+  located.size == verdicts.by_pair.size and every at, one in located {
+    one.ids == verdicts.by_pair.key_at(at)
+      and one.verdict == verdicts.by_pair.value_at(at)
       and is_place_of(one.ids.land, one.land, land)
       and is_place_of(one.ids.subsidy, one.subsidy, subsidy)
   }
@@ -314,7 +314,7 @@ pub fn Linkage.open_pairs(self) -> Map<(Size, Size), OpenReason> {
   links = @pairs.filter(pair => pair.is_link())
   linked_land = Set.of(links.map(pair => pair.land))
   linked_subsidy = Set.of(links.map(pair => pair.subsidy))
-  decided = Set.of(@decided.filter_map(one => (try one.land, try one.subsidy)))
+  decided = Set.of(@located.filter_map(one => (try one.land, try one.subsidy)))
 
   var open = Map<(Size, Size), OpenReason>()
   for (i, j) in @with_common_parcel {

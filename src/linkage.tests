@@ -1,4 +1,4 @@
-import ./examples { Sketch, answers, farm, sketched }
+import ./examples { Sketch, verdicts_of, farm, sketched }
 
 fn linked_ids(found: Linkage) -> List<Text> {
   found.pairs
@@ -103,8 +103,8 @@ test "a decision frees or takes a holding, and the rest are paired by their scor
 
   (land, subsidy) = (sized[..2], sized[2..])
   expect scored(link(land, subsidy)) == ["L1=S1 65?", "L2=S2 54?"]
-  expect scored(link(land, subsidy, answers(["L1,S1,different"]))) == ["L1=S2 60?", "L2=S1 58?"]
-  expect scored(link(land, subsidy, answers(["L1,S2,same"]))) == ["L1=S2 60", "L2=S1 58?"]
+  expect scored(link(land, subsidy, verdicts_of(["L1,S1,different"]))) == ["L1=S2 60?", "L2=S1 58?"]
+  expect scored(link(land, subsidy, verdicts_of(["L1,S2,same"]))) == ["L1=S2 60", "L2=S1 58?"]
 }
 
 test "same links a pair at 0 ahead of one at 100, and different parts one at 100" {
@@ -112,9 +112,9 @@ test "same links a pair at 0 ahead of one at 100, and different parts one at 100
   stranger = farm("S2", "Boris Iliev", 9.0, ["2"])
   subsidy = [farm("S1", "Ana Petrova", 2.0, ["1"]), stranger]
   expect scored(link(land, subsidy)) == ["L1=S1 100"]
-  expect link(land, subsidy, answers(["L1,S1,different"])).pairs.is_empty()
+  expect link(land, subsidy, verdicts_of(["L1,S1,different"])).pairs.is_empty()
 
-  found = link(land, subsidy, answers(["L1,S2,same"]))
+  found = link(land, subsidy, verdicts_of(["L1,S2,same"]))
   expect scored(found) == ["L1=S2 0"] and found.link_count() == 1
 }
 
@@ -122,9 +122,9 @@ test "a decision about a holding that wasn't read changes nothing" {
   (land, subsidy) =
     ([farm("L1", "Ana Petrova", 2.0, ["1"])], [farm("S1", "Ana Petrova", 2.0, ["1"])])
   row = "{each("L1,S9", "L9,S1", "S1,L1", "l1,S1", "L1,S1 ")},{each("same", "different")}"
-  found = link(land, subsidy, answers([row]))
+  found = link(land, subsidy, verdicts_of([row]))
   expect scored(found) == ["L1=S1 100"]
-  expect found.decided.map(decided => decided.is_applied()) == [false]
+  expect found.located.map(one => one.is_applied()) == [false]
 }
 
 // Some of these ids are past the end of their lists.
@@ -179,8 +179,8 @@ test "whatever is decided, the links are a slow model's" (
 ) {
   (land, subsidy, said) = (sketched("", a), sketched("", b), consistent(all))
   rows = said.map(one => "{one.land},{one.subsidy},{one.verdict.name}")
-  found = link(land, subsidy, answers(rows.map(row => row[..])))
+  found = link(land, subsidy, verdicts_of(rows.map(row => row[..])))
   expect linked_ids(found).sorted() == model_links(land, subsidy, said)
-  expect found.decided.map(decided => decided.is_applied())
+  expect found.located.map(one => one.is_applied())
     == said.map(one => one.land < land.size and one.subsidy < subsidy.size)
 }

@@ -8,7 +8,7 @@ import csv
 import io
 import printf
 import tasks
-import ./decisions { ByVillage, Decision, Decisions }
+import ./decisions { ByVillage, Decision, Verdicts }
 import ./frame { Region }
 import ./register { Register }
 import ./report
@@ -62,31 +62,31 @@ fn read_decisions(clerks: Clerks, regions: [Region]) -> ByVillage? {
     every file in clerks.decisions {
       any read_clerks_file(given, _) returned rows {
         identical(given, file)
-          and result is some(answers)
-          and every one in rows { decisions.is_kept(one, answers) }
+          and result is some(by_village)
+          and every one in rows { decisions.is_kept(one, by_village) }
       }
     }
   }
 
-  claim if succeeds and result is some(answers) {
-    every village, _ in answers { regions.any(region => region.villages.has(village)) }
+  claim if succeeds and result is some(by_village) {
+    every village, _ in by_village { regions.any(region => region.villages.has(village)) }
   }
 
   if clerks.decisions.is_empty() { return none }
 
   codes = frame.village_codes(regions)
-  var decided = List<Decision>()
+  var all_rows = List<Decision>()
   for at, file in clerks.decisions {
     invariant every earlier in clerks.decisions[..at] {
       any read_clerks_file(given, _) returned rows {
-        identical(given, earlier) and every one in rows { decided.has(one) }
+        identical(given, earlier) and every one in rows { all_rows.has(one) }
       }
     }
 
-    decided.append(read_clerks_file(file, codes))
+    all_rows.append(read_clerks_file(file, codes))
   }
 
-  decisions.by_village(decided, codes) catch e {
+  decisions.by_village(all_rows, codes) catch e {
     fail Failure.bad_input("the files of decisions clash: {e}")
   }
 }
@@ -129,7 +129,7 @@ fn print_sample(regions: [Region], draw: Draw) -> u8 {
 fn survey_region(
   region: Region,
   draw: Draw,
-  answers: ByVillage?,
+  by_village: ByVillage?,
   land: Register,
   subsidy: Register,
 ) -> Survey {
@@ -149,7 +149,7 @@ fn survey_region(
           and asked_too == village.code
           and identical(
             village.finding,
-            survey.examine(owners, paid, answers_for(village.code, answers)),
+            survey.examine(owners, paid, verdicts_for(village.code, by_village)),
           )
       }
     }
@@ -157,9 +157,11 @@ fn survey_region(
 
   // No other village's decisions are lost.
   claim every code in region.villages {
-    if answers?.get(code) is some(given) {
+    if by_village?.get(code) is some(given) {
       result.drawn.any(village => village.code == code)
-        or result.undrawn.any(village => village.code == code and identical(village.answers, given))
+        or result.undrawn.any(
+          village => village.code == code and identical(village.verdicts, given)
+        )
     }
   }
 
@@ -170,27 +172,29 @@ fn survey_region(
 
   // Linking waits until the calls are over, since a large village could make them time out.
   drawn = List.filled_by(codes.size, i => {
-    finding = survey.examine(lists[i].0, lists[i].1, answers_for(codes[i], answers))
+    finding = survey.examine(lists[i].0, lists[i].1, verdicts_for(codes[i], by_village))
     Village { code: codes[i], finding }
   })
 
   in_sample = Set.of(codes)
   undrawn = region.villages.filter_map(code => {
-    given = try answers?.get(code)
-    if in_sample.has(code) { none } else { Undrawn { code, answers: given } }
+    given = try by_village?.get(code)
+    if in_sample.has(code) { none } else { Undrawn { code, verdicts: given } }
   })
 
   Survey { region: region.name, all_villages: region.villages.size, drawn, undrawn }
 }
 
-fn answers_for(code: Str, answers: ByVillage?) -> Decisions { answers?.get(code) else Decisions() }
-
-fn survey_all(regions: [Region], draw: Draw, answers: ByVillage?) -> List<Survey> {
-  (land, subsidy) = register.land_and_subsidy() catch e { fail Failure.bad_input("{e}") }
-  regions.map(region => survey_region(region, draw, answers, land, subsidy))
+fn verdicts_for(code: Str, by_village: ByVillage?) -> Verdicts {
+  by_village?.get(code) else Verdicts()
 }
 
-fn print_estimate(regions: [Region], draw: Draw, answers: ByVillage?, layout: Layout) -> u8 {
+fn survey_all(regions: [Region], draw: Draw, by_village: ByVillage?) -> List<Survey> {
+  (land, subsidy) = register.land_and_subsidy() catch e { fail Failure.bad_input("{e}") }
+  regions.map(region => survey_region(region, draw, by_village, land, subsidy))
+}
+
+fn print_estimate(regions: [Region], draw: Draw, by_village: ByVillage?, layout: Layout) -> u8 {
   claim before sample.draw(villages, seed, size) {
     seed == draw.seed
       and size == draw.per_region
@@ -200,7 +204,7 @@ fn print_estimate(regions: [Region], draw: Draw, answers: ByVillage?, layout: La
   // The report is made as the user asked, and covers every region.
   claim before report.render(seed, surveys, max_doubts, has_decisions, step) {
     seed == draw.seed
-      and has_decisions == (answers is not none)
+      and has_decisions == (by_village is not none)
       and max_doubts == layout.doubts
       and step == layout.round
       and surveys.map(found => found.region) == regions.map(region => region.name)
@@ -209,7 +213,7 @@ fn print_estimate(regions: [Region], draw: Draw, answers: ByVillage?, layout: La
   claim before report.render(_, surveys, _, _, _) {
     every found in surveys {
       any survey_region(_, _, given, _, _) returned made {
-        identical(found, made) and identical(given, answers)
+        identical(found, made) and identical(given, by_village)
       }
     }
   }
@@ -229,17 +233,17 @@ fn print_estimate(regions: [Region], draw: Draw, answers: ByVillage?, layout: La
     }
   }
 
-  surveys = survey_all(regions, draw, answers)
-  has_decisions = answers is not none
+  surveys = survey_all(regions, draw, by_village)
+  has_decisions = by_village is not none
   print(report.render(draw.seed, surveys, layout.doubts, has_decisions, layout.round))
 
   if warnings(surveys).is_empty() { 0 } else { io.report(1, "farms: see the warnings") }
 }
 
-fn print_sheet(regions: [Region], draw: Draw, answers: ByVillage?) -> u8 {
+fn print_sheet(regions: [Region], draw: Draw, by_village: ByVillage?) -> u8 {
   // The sheet is of the survey that the user asked for, and is all that goes to standard output.
   claim before survey_all(all, drawn, given) {
-    identical(all, regions) and drawn == draw and identical(given, answers)
+    identical(all, regions) and drawn == draw and identical(given, by_village)
   }
 
   claim before io.write_stdout(printed) {
@@ -256,7 +260,7 @@ fn print_sheet(regions: [Region], draw: Draw, answers: ByVillage?) -> u8 {
     }
   }
 
-  surveys = survey_all(regions, draw, answers)
+  surveys = survey_all(regions, draw, by_village)
   print(sheet.render(surveys))
 
   lines = warnings(surveys)

@@ -1,6 +1,6 @@
 import csv
 import ./examples {
-  Sketch, answers, farms, half_read, half_read_of, near_miss, rows_for, sketched, survey_of,
+  Sketch, verdicts_of, farms, half_read, half_read_of, near_miss, rows_for, sketched, survey_of,
   village, village_of, weak_link, with_tenants,
 }
 import ./sheet
@@ -224,7 +224,7 @@ test "decisions that were applied are counted after the estimates, and the other
     village_of("C", land, subsidy, rows),
     half_read_of("D", land, subsidy[..1], ["L0,S1,same", "L2,S2,same"]),
   ]
-  undrawn = [survey.Undrawn { code: "E", answers: answers(["L1,S\u{1b},different"]) }]
+  undrawn = [survey.Undrawn { code: "E", verdicts: verdicts_of(["L1,S\u{1b},different"]) }]
   south = survey_of(drawn, all_villages: 3, region: "South", undrawn: undrawn)
 
   expected = """

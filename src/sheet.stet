@@ -38,13 +38,13 @@ pub fn render(surveys: [Survey]) -> Text {
 fn region_rows(region: Survey) -> List<Row> {
   // Every decision is repeated, applied or not, and no other row has one.
   claim every village in region.drawn {
-    every one in village.finding.as_read().decided {
+    every one in village.finding.as_read().located {
       repeats(result, village.code, one.ids, one.verdict)
     }
   }
 
   claim every village in region.undrawn {
-    every ids, verdict in village.answers.verdicts { repeats(result, village.code, ids, verdict) }
+    every ids, verdict in village.verdicts.by_pair { repeats(result, village.code, ids, verdict) }
   }
 
   claim every row in result {
@@ -54,14 +54,14 @@ fn region_rows(region: Survey) -> List<Row> {
       )
         or region.undrawn.any(
           village => village.code == row.village
-            and village.answers.verdicts.get(row.ids) == verdict
+            and village.verdicts.by_pair.get(row.ids) == verdict
         )
     }
   }
 
   var rows = region.drawn.flat_map(village => village_rows(village))
   for village in region.undrawn {
-    for ids, verdict in village.answers.verdicts {
+    for ids, verdict in village.verdicts.by_pair {
       rows.push(Row { village: village.code, ids, status: :decided(verdict) })
     }
   }
@@ -75,11 +75,11 @@ spec fn repeats(rows: [Row], code: Str, ids: Ids, verdict: Verdict) -> Bool {
 }
 
 spec fn has_decision(village: Village, ids: Ids, verdict: Verdict) -> Bool {
-  village.finding.as_read().decided.any(one => one.ids == ids and one.verdict == verdict)
+  village.finding.as_read().located.any(one => one.ids == ids and one.verdict == verdict)
 }
 
 fn village_rows(village: Village) -> List<Row> {
-  claim every one in village.finding.as_read().decided {
+  claim every one in village.finding.as_read().located {
     repeats(result, village.code, one.ids, one.verdict)
   }
 
@@ -95,7 +95,7 @@ fn village_rows(village: Village) -> List<Row> {
   found = village.finding.as_read()
   (owners, claimants) = (evidence.profiles(found.land), evidence.profiles(found.subsidy))
 
-  var rows = found.decided.map(one => Row {
+  var rows = found.located.map(one => Row {
     village: village.code,
     ids: one.ids,
     status: :decided(one.verdict),

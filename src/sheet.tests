@@ -1,5 +1,5 @@
 import ./examples {
-  answers, farm, half_read_of, near_miss, survey_of, village, village_of, weak_link,
+  verdicts_of, farm, half_read_of, near_miss, survey_of, village, village_of, weak_link,
 }
 import ./survey { Undrawn }
 
@@ -60,7 +60,7 @@ test "a decided pair has just its own row" {
 test "a village that doesn't count or wasn't drawn has its decisions alone, with what's known" {
   land = [Holding { id: "L1", hectares: 0.0, parcels: ["1"] }, ana()]
   broken = half_read_of("B", land, tenants(), ["L1,S1,different", "L1,S9,same", "l9,S2,same"])
-  undrawn = [Undrawn { code: "A", answers: answers(["L2,S1,same", "L10,S2,same"]) }]
+  undrawn = [Undrawn { code: "A", verdicts: verdicts_of(["L2,S1,same", "L10,S2,same"]) }]
   expect printed(survey_of([broken], all_villages: 9, undrawn: undrawn)) == [
     "North,A,L10,S2,same,decided,,,,,,,",
     "North,A,L2,S1,same,decided,,,,,,,",

@@ -1,5 +1,5 @@
 // What was found in the villages of a region's sample, and which of them count.
-import ./decisions { Decisions, Verdict }
+import ./decisions { Verdicts, Verdict }
 import ./estimate { Basis, Outcome }
 import ./holding { Holding }
 import ./linkage { Linkage }
@@ -10,7 +10,7 @@ pub data Village { code: Text, finding: Finding }
 pub type Finding = counted(Linkage) | left_out(reasons: List<Text>, seen: Linkage)
 
 // A village that has decisions, but isn't in the sample.
-pub data Undrawn { code: Text, answers: Decisions }
+pub data Undrawn { code: Text, verdicts: Verdicts }
 
 pub data Survey {
   region: Text,
@@ -19,7 +19,7 @@ pub data Survey {
   undrawn: List<Undrawn> = [],
 } where drawn.size <= all_villages
 
-pub fn examine(land: Fetched, subsidy: Fetched, answers: Decisions = Decisions()) -> Finding {
+pub fn examine(land: Fetched, subsidy: Fetched, verdicts: Verdicts = Verdicts()) -> Finding {
   // A village counts when both its lists were read completely, and only then.
   claim (result is :counted(_)) == (land is :complete(_) and subsidy is :complete(_))
   claim if result is :counted(found) and land is :complete(owners) and subsidy is :complete(paid) {
@@ -27,7 +27,7 @@ pub fn examine(land: Fetched, subsidy: Fetched, answers: Decisions = Decisions()
   }
 
   // Whether it counts or not, its farms are all that either register sent, with each link as one.
-  spec linked = linkage.link(holdings_sent(land), holdings_sent(subsidy), answers)
+  spec linked = linkage.link(holdings_sent(land), holdings_sent(subsidy), verdicts)
   claim identical(result.as_read(), linked) and result.farms_seen() == distinct_farms(linked)
 
   // No village is put down for fewer farms than either register sent.
@@ -35,7 +35,7 @@ pub fn examine(land: Fetched, subsidy: Fetched, answers: Decisions = Decisions()
 
   claim if result is :left_out(reasons, _) { not reasons.is_empty() }
 
-  found = linkage.link(land.holdings(), subsidy.holdings(), answers)
+  found = linkage.link(land.holdings(), subsidy.holdings(), verdicts)
   if land is :complete(_) and subsidy is :complete(_) { return :counted(found) }
 
   var reasons = List<Text>()
@@ -54,7 +54,7 @@ pub fn Finding.as_read(self) -> read Linkage {
 // How many decisions of this kind were applied, in villages that count and in those that don't.
 pub fn Survey.applied(self, verdict: Verdict) -> Int {
   @drawn.sum(village => {
-    village.finding.as_read().decided.count(one => one.is_applied() and one.verdict == verdict)
+    village.finding.as_read().located.count(one => one.is_applied() and one.verdict == verdict)
   })
 }
 
@@ -163,6 +163,6 @@ pub spec fn Survey.is_sound(self) -> Bool {
 }
 
 pub spec fn Survey.has_applied_all(self) -> Bool {
-  @drawn.all(village => village.finding.as_read().decided.all(one => one.is_applied()))
-    and @undrawn.all(village => village.answers.verdicts.is_empty())
+  @drawn.all(village => village.finding.as_read().located.all(one => one.is_applied()))
+    and @undrawn.all(village => village.verdicts.by_pair.is_empty())
 }

@@ -2,7 +2,7 @@
 // by this one list.
 import ./decisions { Ids }
 import ./estimate { Basis, Warning, min_links, min_overlap_percent }
-import ./linkage { Decided }
+import ./linkage { Located }
 import ./survey { Survey }
 
 // A register may answer a code that it doesn't know with an empty list. Beside a list this long,
@@ -72,13 +72,13 @@ pub fn warnings(surveys: [Survey]) -> List<Text> {
 
 fn decision_warnings(region: Survey) -> List<Text> {
   claim every village in region.drawn {
-    every one in village.finding.as_read().decided {
+    every one in village.finding.as_read().located {
       one.is_applied() or result.has(decision_warning(region, village.code, one.ids, unread(one)))
     }
   }
 
   claim every village in region.undrawn {
-    every ids, _ in village.answers.verdicts {
+    every ids, _ in village.verdicts.by_pair {
       result.has(decision_warning(region, village.code, ids, not_drawn))
     }
   }
@@ -87,14 +87,14 @@ fn decision_warnings(region: Survey) -> List<Text> {
 
   var lines = List<Text>()
   for village in region.drawn {
-    for one in village.finding.as_read().decided {
+    for one in village.finding.as_read().located {
       if one.is_applied() { continue }
       lines.push(decision_warning(region, village.code, one.ids, unread(one)))
     }
   }
 
   for village in region.undrawn {
-    for ids, _ in village.answers.verdicts {
+    for ids, _ in village.verdicts.by_pair {
       lines.push(decision_warning(region, village.code, ids, not_drawn))
     }
   }
@@ -104,8 +104,8 @@ fn decision_warnings(region: Survey) -> List<Text> {
 
 const not_drawn = "the village wasn't drawn"
 
-fn unread(decided: Decided) -> Str {
-  match (decided.land, decided.subsidy) {
+fn unread(decision: Located) -> Str {
+  match (decision.land, decision.subsidy) {
     (none, none) => "neither holding was read"
     (none, _) => "the land holding wasn't read"
     else => "the subsidy holding wasn't read"

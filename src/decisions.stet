@@ -1,4 +1,5 @@
-// Clerks' answers to whether two holdings are one farm.
+// Clerks' decisions on whether two holdings are one farm. A `Decision` is one row of a file,
+// `Verdicts` are one village's, and `Decisions` are every village's.
 import csv
 import ./frame { trimmed }
 
@@ -104,54 +105,58 @@ fn Verdicts.add(edit self, decision: Decision) {
   @by_pair[ids] = decision.verdict
 }
 
-// Each village's decisions, by its code.
-pub type ByVillage = Map<Text, Verdicts>
+// The decisions of one file or of several, which can all be followed at once.
+pub type Decisions {
+  pub readonly rows: List<Decision> = [],  // in the order that they were written
+  pub readonly by_village: Map<Text, Verdicts> = Map(),
+}
+  // Every decision is kept under its village, and no other is.
+  claim every decision in @rows { is_kept(decision, @by_village) }
+  claim every village, verdicts in @by_village {
+    every ids, verdict in verdicts.by_pair { @rows.has(Decision { village, ids, verdict }) }
+  }
 
-// Reads CSV with the columns village, land_id, subsidy_id and decision. It refuses a file that's
-// bad by itself, so all that can go wrong when files are put together is a clash between them.
-pub fn parse(text: Str, codes: Set<Text>) -> List<Decision> {
-  claim if succeeds { result == read_rows(text) }
-
-  rows = read_rows(text)
-  _ = by_village(rows, codes)
-  rows
+pub spec fn is_kept(decision: Decision, by_village: Map<Text, Verdicts>) -> Bool {
+  by_village.get(decision.village) is some(verdicts)
+    and verdicts.by_pair.get(decision.ids) == decision.verdict
 }
 
-pub spec fn is_kept(decision: Decision, villages: ByVillage) -> Bool {
-  villages.get(decision.village) is some(found)
-    and found.by_pair.get(decision.ids) == decision.verdict
+pub spec fn Decisions.are_within(self, codes: Set<Text>) -> Bool {
+  every village, _ in @by_village { codes.has(village) }
 }
 
-pub fn by_village(rows: [Decision], codes: Set<Text>) -> ByVillage {
-  // The result has every decision, and no other.
-  claim if succeeds {
-    every decision in rows { is_kept(decision, result) }
-  }
+fn Decisions.add_rows(edit self, rows: [Decision], codes: Set<Text>) {
+  claim if succeeds { @rows == old @rows + rows }
+  claim if (old self).are_within(codes) { @are_within(codes) }
 
-  claim if succeeds {
-    every village, found in result {
-      every ids, verdict in found.by_pair { rows.has(Decision { village, ids, verdict }) }
-    }
-  }
-
-  // Each is for a village of the frame.
-  claim if succeeds {
-    every village, _ in result { codes.has(village) }
-  }
-
-  var villages = ByVillage()
-  for at, decision in rows {
-    invariant every earlier in rows[..at] { is_kept(earlier, villages) }
-    invariant every village, found in villages {
-      codes.has(village)
-        and every ids, verdict in found.by_pair { rows.has(Decision { village, ids, verdict }) }
-    }
-
+  for decision in rows {
     if not codes.has(decision.village) { fail Refusal.unknown_village(decision.village) }
-    villages.get_or_insert(decision.village, Verdicts()).add(decision)
+    @by_village.get_or_insert(decision.village, Verdicts()).add(decision)
+    @rows.push(decision)
+  }
+}
+
+// Reads CSV with the columns village, land_id, subsidy_id and decision. `codes` are the frame's
+// villages.
+pub fn parse(text: Str, codes: Set<Text>) -> Decisions {
+  claim if succeeds { result.rows == read_rows(text) and result.are_within(codes) }
+
+  var decisions = Decisions {}
+  decisions.add_rows(read_rows(text), codes)
+  decisions
+}
+
+// Adds the later files' rows to the first file's decisions. Each file is sound by itself, so this
+// only fails for a clash between two, and names the earliest row that has one.
+pub fn joined(take first: Decisions, later: [Decisions], codes: Set<Text>) -> Decisions {
+  claim if succeeds {
+    result.rows == (old first).rows + later.flat_map(file => file.rows)
   }
 
-  villages
+  claim if succeeds and (old first).are_within(codes) { result.are_within(codes) }
+
+  for file in later { first.add_rows(file.rows, codes) }
+  first
 }
 
 // Returns the rows whose decision isn't blank. `csv.decode` would refuse a sheet to which two

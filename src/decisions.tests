@@ -4,7 +4,7 @@ const header = "village,land_id,subsidy_id,decision\n"
 fn kept(text: Str) -> List<Text> {
   codes = frame.village_codes(frame.parse("region,village\nNorth,N1\nNorth,N2\nSouth,W1\n"))
   var lines = List<Text>()
-  for village, found in by_village(parse(text, codes), codes) {
+  for village, found in parse(text, codes).by_village {
     for ids, verdict in found.by_pair {
       lines.push("{village}:{ids.land}:{ids.subsidy}:{verdict.name}")
     }

@@ -37,8 +37,7 @@ pub fn cut_short(holdings: [Holding]) -> Fetched { :incomplete("it timed out", c
 // One village's verdicts, from rows such as "L1,S1,same".
 pub fn verdicts_of(rows: [Str]) -> Verdicts {
   text = "village,land_id,subsidy_id,decision\n" + rows.map(row => "V,{row}\n").join("")
-  codes = Set<Text>.of(["V"])
-  decisions.by_village(decisions.parse(text, codes), codes).get("V") else Verdicts()
+  decisions.parse(text, Set<Text>.of(["V"])).by_village.get("V") else Verdicts()
 }
 
 // A village that counts, with these lists and these rows of decisions.

@@ -8,7 +8,9 @@ import csv
 import io
 import printf
 import tasks
-import ./decisions { ByVillage, Decision, Verdicts }
+import ./clerks
+import ./decisions { Decisions, Verdicts }
+import ./failure { Failure }
 import ./frame { Region }
 import ./register { Register }
 import ./report
@@ -26,15 +28,17 @@ const villages_at_once = 4
 // LAND_TOKEN and SUBSIDY_TOKEN hold their tokens, if they need any.
 type Command =
   | sample(frame: cli.File, Draw)  // print the villages that would be surveyed
-  | estimate(frame: cli.File, Draw, Clerks, Layout)  // survey those villages, and print the report
-  | review(frame: cli.File, Draw, Clerks)  // survey them, and print a sheet of pairs to decide
+  // survey those villages, and print the report
+  | estimate(frame: cli.File, Draw, DecisionFiles, Layout)
+  // survey them, and print a sheet of pairs to decide
+  | review(frame: cli.File, Draw, DecisionFiles)
 
 data Draw {
   seed: Text,                   // the same seed always draws the same villages
   per_region: SampleSize = 10,  // how many villages to draw in each region
 }
 
-data Clerks {
+data DecisionFiles {
   decisions: List<cli.File>,  // a CSV file that says which pairs are the same, and which aren't
 }
 
@@ -45,61 +49,12 @@ data Layout {
 
 Command is cli.Cli
 Draw is cli.Cli
-Clerks is cli.Cli
+DecisionFiles is cli.Cli
 Layout is cli.Cli
-
-// The ways that a run can fail. Each one holds the message for the user.
-type Failure = bad_input(LogLine) | output_lost(LogLine)
 
 fn read_frame(file: cli.File) -> List<Region> {
   text = io.read_text(file.path()) catch e { fail Failure.bad_input("{e}") }
   frame.parse(text) catch e { fail Failure.bad_input("{file}: {e}") }
-}
-
-fn read_decisions(clerks: Clerks, regions: [Region]) -> ByVillage? {
-  // No decision of any file is lost.
-  claim if succeeds {
-    every file in clerks.decisions {
-      any read_clerks_file(given, _) returned rows {
-        identical(given, file)
-          and result is some(by_village)
-          and every one in rows { decisions.is_kept(one, by_village) }
-      }
-    }
-  }
-
-  claim if succeeds and result is some(by_village) {
-    every village, _ in by_village { regions.any(region => region.villages.has(village)) }
-  }
-
-  if clerks.decisions.is_empty() { return none }
-
-  codes = frame.village_codes(regions)
-  var all_rows = List<Decision>()
-  for at, file in clerks.decisions {
-    invariant every earlier in clerks.decisions[..at] {
-      any read_clerks_file(given, _) returned rows {
-        identical(given, earlier) and every one in rows { all_rows.has(one) }
-      }
-    }
-
-    all_rows.append(read_clerks_file(file, codes))
-  }
-
-  decisions.by_village(all_rows, codes) catch e {
-    fail Failure.bad_input("the files of decisions clash: {e}")
-  }
-}
-
-fn read_clerks_file(file: cli.File, codes: Set<Text>) -> List<Decision> {
-  claim if succeeds {
-    any io.read_text(path, _) returned whole {
-      identical(path, file.path()) and result == decisions.parse(whole, codes)
-    }
-  }
-
-  text = io.read_text(file.path()) catch e { fail Failure.bad_input("{e}") }
-  decisions.parse(text, codes) catch e { fail Failure.bad_input("{file}: {e}") }
 }
 
 fn print(text: Str) {
@@ -129,7 +84,7 @@ fn print_sample(regions: [Region], draw: Draw) -> u8 {
 fn survey_region(
   region: Region,
   draw: Draw,
-  by_village: ByVillage?,
+  decisions: Decisions?,
   land: Register,
   subsidy: Register,
 ) -> Survey {
@@ -149,7 +104,7 @@ fn survey_region(
           and asked_too == village.code
           and identical(
             village.finding,
-            survey.examine(owners, paid, verdicts_for(village.code, by_village)),
+            survey.examine(owners, paid, verdicts_for(village.code, decisions)),
           )
       }
     }
@@ -157,7 +112,7 @@ fn survey_region(
 
   // No other village's decisions are lost.
   claim every code in region.villages {
-    if by_village?.get(code) is some(given) {
+    if decisions?.by_village.get(code) is some(given) {
       result.drawn.any(village => village.code == code)
         or result.undrawn.any(
           village => village.code == code and identical(village.verdicts, given)
@@ -172,29 +127,29 @@ fn survey_region(
 
   // Linking waits until the calls are over, since a large village could make them time out.
   drawn = List.filled_by(codes.size, i => {
-    finding = survey.examine(lists[i].0, lists[i].1, verdicts_for(codes[i], by_village))
+    finding = survey.examine(lists[i].0, lists[i].1, verdicts_for(codes[i], decisions))
     Village { code: codes[i], finding }
   })
 
   in_sample = Set.of(codes)
   undrawn = region.villages.filter_map(code => {
-    given = try by_village?.get(code)
+    given = try decisions?.by_village.get(code)
     if in_sample.has(code) { none } else { Undrawn { code, verdicts: given } }
   })
 
   Survey { region: region.name, all_villages: region.villages.size, drawn, undrawn }
 }
 
-fn verdicts_for(code: Str, by_village: ByVillage?) -> Verdicts {
-  by_village?.get(code) else Verdicts()
+fn verdicts_for(code: Str, decisions: Decisions?) -> Verdicts {
+  decisions?.by_village.get(code) else Verdicts()
 }
 
-fn survey_all(regions: [Region], draw: Draw, by_village: ByVillage?) -> List<Survey> {
+fn survey_all(regions: [Region], draw: Draw, decisions: Decisions?) -> List<Survey> {
   (land, subsidy) = register.land_and_subsidy() catch e { fail Failure.bad_input("{e}") }
-  regions.map(region => survey_region(region, draw, by_village, land, subsidy))
+  regions.map(region => survey_region(region, draw, decisions, land, subsidy))
 }
 
-fn print_estimate(regions: [Region], draw: Draw, by_village: ByVillage?, layout: Layout) -> u8 {
+fn print_estimate(regions: [Region], draw: Draw, decisions: Decisions?, layout: Layout) -> u8 {
   claim before sample.draw(villages, seed, size) {
     seed == draw.seed
       and size == draw.per_region
@@ -204,7 +159,7 @@ fn print_estimate(regions: [Region], draw: Draw, by_village: ByVillage?, layout:
   // The report is made as the user asked, and covers every region.
   claim before report.render(seed, surveys, max_doubts, has_decisions, step) {
     seed == draw.seed
-      and has_decisions == (by_village is not none)
+      and has_decisions == (decisions is not none)
       and max_doubts == layout.doubts
       and step == layout.round
       and surveys.map(found => found.region) == regions.map(region => region.name)
@@ -213,7 +168,7 @@ fn print_estimate(regions: [Region], draw: Draw, by_village: ByVillage?, layout:
   claim before report.render(_, surveys, _, _, _) {
     every found in surveys {
       any survey_region(_, _, given, _, _) returned made {
-        identical(found, made) and identical(given, by_village)
+        identical(found, made) and identical(given, decisions)
       }
     }
   }
@@ -233,17 +188,17 @@ fn print_estimate(regions: [Region], draw: Draw, by_village: ByVillage?, layout:
     }
   }
 
-  surveys = survey_all(regions, draw, by_village)
-  has_decisions = by_village is not none
+  surveys = survey_all(regions, draw, decisions)
+  has_decisions = decisions is not none
   print(report.render(draw.seed, surveys, layout.doubts, has_decisions, layout.round))
 
   if warnings(surveys).is_empty() { 0 } else { io.report(1, "farms: see the warnings") }
 }
 
-fn print_sheet(regions: [Region], draw: Draw, by_village: ByVillage?) -> u8 {
+fn print_sheet(regions: [Region], draw: Draw, decisions: Decisions?) -> u8 {
   // The sheet is of the survey that the user asked for, and is all that goes to standard output.
   claim before survey_all(all, drawn, given) {
-    identical(all, regions) and drawn == draw and identical(given, by_village)
+    identical(all, regions) and drawn == draw and identical(given, decisions)
   }
 
   claim before io.write_stdout(printed) {
@@ -260,7 +215,7 @@ fn print_sheet(regions: [Region], draw: Draw, by_village: ByVillage?) -> u8 {
     }
   }
 
-  surveys = survey_all(regions, draw, by_village)
+  surveys = survey_all(regions, draw, decisions)
   print(sheet.render(surveys))
 
   lines = warnings(surveys)
@@ -274,21 +229,21 @@ fn print_sheet(regions: [Region], draw: Draw, by_village: ByVillage?) -> u8 {
 fn run(command: Command) -> u8 {
   match command {
     :sample(file, draw) => print_sample(read_frame(file), draw)
-    :estimate(file, draw, clerks, layout) => {
+    :estimate(file, draw, files, layout) => {
       regions = read_frame(file)
-      print_estimate(regions, draw, read_decisions(clerks, regions), layout)
+      print_estimate(regions, draw, clerks.read_decisions(files.decisions, regions), layout)
     }
-    :review(file, draw, clerks) => {
+    :review(file, draw, files) => {
       regions = read_frame(file)
-      print_sheet(regions, draw, read_decisions(clerks, regions))
+      print_sheet(regions, draw, clerks.read_decisions(files.decisions, regions))
     }
   }
 }
 
 fn main() -> u8 {
   command = cli.read<Command>("farms") catch e { return cli.report(e) }
-  run(command) catch failure {
-    match failure {
+  run(command) catch e {
+    match e {
       :bad_input(message) => io.report(2, "farms: {message}")
       :output_lost(message) => io.report(3, "farms: {message}")
     }

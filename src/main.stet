@@ -7,27 +7,23 @@ import cli
 import csv
 import io
 import printf
-import tasks
 import ./clerks
-import ./decisions { Decisions, Verdicts }
+import ./decisions { Decisions }
 import ./failure { Failure }
+import ./fieldwork { survey_all, survey_region }
 import ./frame { Region }
-import ./register { Register }
 import ./report
 import ./rounding { Step }
 import ./sample { SampleSize }
 import ./sheet
-import ./survey { Survey, Undrawn, Village }
 import ./warnings { warnings }
-
-// Each register gets no more than this many calls at a time.
-const villages_at_once = 4
 
 // Estimates how many farms are on neither of two registers. FRAME is a CSV file of all villages,
 // with the columns region and village. LAND_URL and SUBSIDY_URL say where the registers are, and
 // LAND_TOKEN and SUBSIDY_TOKEN hold their tokens, if they need any.
 type Command =
-  | sample(frame: cli.File, Draw)  // print the villages that would be surveyed
+  // print the villages that would be surveyed
+  | sample(frame: cli.File, Draw)
   // survey those villages, and print the report
   | estimate(frame: cli.File, Draw, DecisionFiles, Layout)
   // survey them, and print a sheet of pairs to decide
@@ -81,74 +77,6 @@ fn print_sample(regions: [Region], draw: Draw) -> u8 {
   0
 }
 
-fn survey_region(
-  region: Region,
-  draw: Draw,
-  decisions: Decisions?,
-  land: Register,
-  subsidy: Register,
-) -> Survey {
-  // Each village that was drawn is in the survey, whether or not it could be read.
-  claim result.drawn.map(village => village.code)
-    == sample.draw(region.villages, draw.seed, draw.per_region)
-  claim result.region == region.name and result.all_villages == region.villages.size
-
-  // What's said of a village comes from the two registers' answers, and the clerks', about that
-  // village.
-  claim every village in result.drawn {
-    any Register.fetch(first, asked) returned owners {
-      any Register.fetch(second, asked_too) returned paid {
-        identical(first, land)
-          and identical(second, subsidy)
-          and asked == village.code
-          and asked_too == village.code
-          and identical(
-            village.finding,
-            survey.examine(owners, paid, verdicts_for(village.code, decisions)),
-          )
-      }
-    }
-  }
-
-  // No other village's decisions are lost.
-  claim every code in region.villages {
-    if decisions?.by_village.get(code) is some(given) {
-      result.drawn.any(village => village.code == code)
-        or result.undrawn.any(
-          village => village.code == code and identical(village.verdicts, given)
-        )
-    }
-  }
-
-  codes = sample.draw(region.villages, draw.seed, draw.per_region)
-  lists = tasks.map(codes, max_tasks: villages_at_once, code => {
-    tasks.all(() => land.fetch(code), () => subsidy.fetch(code))
-  })
-
-  // Linking waits until the calls are over, since a large village could make them time out.
-  drawn = List.filled_by(codes.size, i => {
-    finding = survey.examine(lists[i].0, lists[i].1, verdicts_for(codes[i], decisions))
-    Village { code: codes[i], finding }
-  })
-
-  in_sample = Set.of(codes)
-  undrawn = region.villages.filter_map(code => {
-    given = try decisions?.by_village.get(code)
-    if in_sample.has(code) { none } else { Undrawn { code, verdicts: given } }
-  })
-
-  Survey { region: region.name, all_villages: region.villages.size, drawn, undrawn }
-}
-
-fn verdicts_for(code: Str, decisions: Decisions?) -> Verdicts {
-  decisions?.by_village.get(code) else Verdicts()
-}
-
-fn survey_all(regions: [Region], draw: Draw, decisions: Decisions?) -> List<Survey> {
-  (land, subsidy) = register.land_and_subsidy() catch e { fail Failure.bad_input("{e}") }
-  regions.map(region => survey_region(region, draw, decisions, land, subsidy))
-}
-
 fn print_estimate(regions: [Region], draw: Draw, decisions: Decisions?, layout: Layout) -> u8 {
   claim before sample.draw(villages, seed, size) {
     seed == draw.seed
@@ -167,7 +95,7 @@ fn print_estimate(regions: [Region], draw: Draw, decisions: Decisions?, layout: 
 
   claim before report.render(_, surveys, _, _, _) {
     every found in surveys {
-      any survey_region(_, _, given, _, _) returned made {
+      any survey_region(_, _, _, given, _, _) returned made {
         identical(found, made) and identical(given, decisions)
       }
     }
@@ -188,7 +116,7 @@ fn print_estimate(regions: [Region], draw: Draw, decisions: Decisions?, layout: 
     }
   }
 
-  surveys = survey_all(regions, draw, decisions)
+  surveys = survey_all(regions, draw.seed, draw.per_region, decisions)
   has_decisions = decisions is not none
   print(report.render(draw.seed, surveys, layout.doubts, has_decisions, layout.round))
 
@@ -197,12 +125,15 @@ fn print_estimate(regions: [Region], draw: Draw, decisions: Decisions?, layout: 
 
 fn print_sheet(regions: [Region], draw: Draw, decisions: Decisions?) -> u8 {
   // The sheet is of the survey that the user asked for, and is all that goes to standard output.
-  claim before survey_all(all, drawn, given) {
-    identical(all, regions) and drawn == draw and identical(given, decisions)
+  claim before survey_all(all, seed, size, given) {
+    identical(all, regions)
+      and seed == draw.seed
+      and size == draw.per_region
+      and identical(given, decisions)
   }
 
   claim before io.write_stdout(printed) {
-    any survey_all(_, _, _) returned surveys { printed == sheet.render(surveys).bytes }
+    any survey_all(_, _, _, _) returned surveys { printed == sheet.render(surveys).bytes }
   }
 
   claim never uses Console.print except [io.write_stdout]
@@ -210,12 +141,12 @@ fn print_sheet(regions: [Region], draw: Draw, decisions: Decisions?) -> u8 {
 
   // It exits as `estimate` would.
   claim if succeeds {
-    any survey_all(_, _, _) returned surveys {
+    any survey_all(_, _, _, _) returned surveys {
       result == if surveys.all(found => found.is_sound()) { 0 } else { 1 }
     }
   }
 
-  surveys = survey_all(regions, draw, decisions)
+  surveys = survey_all(regions, draw.seed, draw.per_region, decisions)
   print(sheet.render(surveys))
 
   lines = warnings(surveys)

@@ -43,7 +43,7 @@ pub fn in_region(region: Survey) -> List<Doubt> {
   // up.
   claim result.size == region.drawn.sum(village => {
     if village.finding is :counted(found) {
-      found.pairs.count(pair => not pair.is_confirmed and pair.evidence.score() < 80)
+      found.pairs.count(pair => not pair.offer.is_confirmed and pair.offer.evidence.score() < 80)
     } else {
       0
     }
@@ -61,10 +61,10 @@ pub fn in_region(region: Survey) -> List<Doubt> {
     any village in region.drawn {
       village.code == doubt.village
         and village.finding is :counted(found)
-        and any at, pair in found.pairs {
-          identical(doubt.land, found.land[pair.land])
-            and identical(doubt.subsidy, found.subsidy[pair.subsidy])
-            and doubt.effect == effect_of(region.basis(), found.more_links_if_reversed[at])
+        and any pair in found.pairs {
+          identical(doubt.land, found.land[pair.offer.land])
+            and identical(doubt.subsidy, found.subsidy[pair.offer.subsidy])
+            and doubt.effect == effect_of(region.basis(), pair.more_links_if_reversed)
         }
     }
   }
@@ -73,16 +73,16 @@ pub fn in_region(region: Survey) -> List<Doubt> {
   var doubts = List<Doubt>()
   for village in region.drawn {
     :counted(found) = village.finding else continue
-    for at, pair in found.pairs {
+    for pair in found.pairs {
       if not pair.is_doubt() { continue }
       doubts.push(Doubt {
         region: region.region,
         village: village.code,
-        land: found.land[pair.land],
-        subsidy: found.subsidy[pair.subsidy],
-        score: pair.evidence.score(),
+        land: found.land[pair.offer.land],
+        subsidy: found.subsidy[pair.offer.subsidy],
+        score: pair.offer.evidence.score(),
         is_link: pair.is_link(),
-        effect: effect_of(basis, found.more_links_if_reversed[at]),
+        effect: effect_of(basis, pair.more_links_if_reversed),
       })
     }
   }

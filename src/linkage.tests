@@ -3,7 +3,7 @@ import ./examples { Sketch, verdicts_of, farm, sketched }
 fn linked_ids(found: Linkage) -> List<Text> {
   found.pairs
     .filter(pair => pair.is_link())
-    .map(pair => "{found.land[pair.land].id}={found.subsidy[pair.subsidy].id}")
+    .map(pair => "{found.land[pair.offer.land].id}={found.subsidy[pair.offer.subsidy].id}")
 }
 
 test "a holding with two possible partners is linked to the better one" {
@@ -27,9 +27,9 @@ test "a score of 55 is a link, and 54 is a near miss" {
   owner = farm("L1", "Ana Petrova", 2.0, ["1"])
   tenant = farm("S1", "Boris Iliev", 1.0, ["1"])
   namesake = farm("S1", "Ana Petrova", 1.3)
-  expect link([owner], [tenant]).pairs.map(pair => (pair.evidence.score(), pair.is_link()))
+  expect link([owner], [tenant]).pairs.map(pair => (pair.offer.evidence.score(), pair.is_link()))
     == [(55, true)]
-  expect link([owner], [namesake]).pairs.map(pair => (pair.evidence.score(), pair.is_link()))
+  expect link([owner], [namesake]).pairs.map(pair => (pair.offer.evidence.score(), pair.is_link()))
     == [(54, false)]
 }
 
@@ -48,7 +48,8 @@ test "no two holdings would both be better off with each other" (a: List<Sketch>
     for j, claimant in evidence.profiles(found.subsidy) {
       offer = evidence.compare(owner, claimant) else continue
       expect found.pairs.any(pair => {
-        (pair.land == i or pair.subsidy == j) and pair.evidence.score() >= offer.score()
+        (pair.offer.land == i or pair.offer.subsidy == j)
+          and pair.offer.evidence.score() >= offer.score()
       })
     }
   }
@@ -58,7 +59,8 @@ test "each pair carries the evidence of its own two holdings" (a: List<Sketch>, 
   found = link(sketched("", a), sketched("", b))
   (owners, claimants) = (evidence.profiles(found.land), evidence.profiles(found.subsidy))
   expect found.pairs.all(
-    pair => evidence.compare(owners[pair.land], claimants[pair.subsidy]) == pair.evidence
+    pair => evidence.compare(owners[pair.offer.land], claimants[pair.offer.subsidy])
+      == pair.offer.evidence
   )
 }
 
@@ -92,7 +94,7 @@ test "whatever its neighbors list, a farm that's the same in both lists is linke
 fn scored(found: Linkage) -> List<Text> {
   found.pairs.map(pair => {
     mark = if pair.is_doubt() { "?" } else { "" }
-    "{found.land[pair.land].id}={found.subsidy[pair.subsidy].id} {pair.evidence.score()}{mark}"
+    "{found.land[pair.offer.land].id}={found.subsidy[pair.offer.subsidy].id} {pair.offer.evidence.score()}{mark}"
   })
 }
 

@@ -3,33 +3,17 @@
 //
 // Linking goes down a ranking of offers, and an offer's position there is its turn. The holdings of
 // both lists are numbered together here, with the land register's first.
-import ./linkage { Pair }
+import ./offers { Offer }
 
 // The turns at which a holding was offered a link, in order, and the one at which it was linked.
 data History { turns: List<Size> = [], linked_at: Size? = none }
 
-type Replay { ranked: [Pair], land_size: Size, histories: List<History> }
+pub type Replay { ranked: [Offer], land_size: Size, histories: List<History> }
 
-// For each of the pairs that were kept from this ranking, how many more links there would be if it
-// were decided the other way. That's negative if there would be fewer.
-pub fn more_links_if_reversed(
-  ranked: [Pair],
-  pairs: [Pair],
-  land_size: Size,
-  subsidy_size: Size,
-) -> List<Int> {
-  claim result.size == pairs.size
-  claim every at, pair in pairs { pair.is_link() or result[at] == 1 }
-
-  replay = Replay(ranked, pairs, land_size, subsidy_size)
-
-  // Neither holding of a near miss is linked, so linking them takes no other's partner.
-  pairs.map(pair => if pair.is_link() { replay.more_links_without(pair) } else { 1 })
-}
-
-fn Replay.new(ranked: [Pair], pairs: [Pair], land_size: Size, subsidy_size: Size) -> Replay {
+// `taken` are the offers that were kept from this ranking.
+pub fn Replay.new(ranked: [Offer], taken: [Offer], land_size: Size, subsidy_size: Size) -> Replay {
   var partner: List<Size?> = List.filled(land_size, none)
-  for pair in pairs { partner[pair.land] = pair.subsidy }
+  for offer in taken { partner[offer.land] = offer.subsidy }
 
   var histories = List.filled(land_size + subsidy_size, History {})
   for turn, offer in ranked {
@@ -43,12 +27,23 @@ fn Replay.new(ranked: [Pair], pairs: [Pair], land_size: Size, subsidy_size: Size
   Replay { ranked, land_size, histories }
 }
 
-fn holdings_of(offer: Pair, land_size: Size) -> [Int; 2] { [offer.land, land_size + offer.subsidy] }
+fn holdings_of(offer: Offer, land_size: Size) -> [Int; 2] {
+  [offer.land, land_size + offer.subsidy]
+}
+
+// How many more links there would be if this offer, which was taken, were decided the other way.
+// That's negative if there would be fewer.
+pub fn Replay.more_links_if_reversed(self, taken: Offer) -> Int {
+  claim taken.is_link() or result == 1
+
+  // Neither holding of a near miss is linked, so linking them takes no other's partner.
+  if taken.is_link() { @more_links_without(taken) } else { 1 }
+}
 
 // Goes down the ranking again from this link's turn, as if it hadn't been offered. An offer can
 // only end differently if one of its holdings is free that wasn't by then, or the other way round.
 // There are never more than two such holdings, so nearly all turns are skipped.
-fn Replay.more_links_without(self, parted: Pair) -> Int {
+fn Replay.more_links_without(self, parted: Offer) -> Int {
   var turn = @histories[parted.land].linked_at else panic("a link was offered at some turn")
   var changed: List<Int> = holdings_of(parted, @land_size), more_links = -1
 

@@ -1,9 +1,10 @@
 // Decides which holdings of a village are the same farm in both registers.
-import ./decisions { Verdicts, Ids, Verdict }
-import ./evidence { Profile, sure_score }
+import ./decisions { Ids, Verdict, Verdicts }
+import ./evidence { sure_score }
 import ./holding { Holding }
 import ./offers { Offer, follows, has_own_evidence, is_matched_by }
 import ./relinking { Replay }
+import ./side { Side, is_place_of }
 
 // An offer that was taken. One that isn't a link is a near miss.
 pub data Pair {
@@ -94,10 +95,8 @@ pub fn link(
   land = land_list.sorted_by(holding => holding.id[..])
   subsidy = subsidy_list.sorted_by(holding => holding.id[..])
 
-  located = locate(verdicts, land, subsidy)
-  (owners, claimants) = (evidence.profiles(land), evidence.profiles(subsidy))
-  var ranked = all_offers(land, subsidy, owners, claimants, verdicts, located)
-  ranked.sort_by_int(offer => -offer.rank())
+  (owners, claimants) = (Side(land), Side(subsidy))
+  ranked = offers.ranked(owners, claimants, verdicts)
   taken = offers.one_to_one(ranked)
 
   // A confirmed offer could only lose to another with one of its holdings, and there's no such
@@ -117,89 +116,25 @@ pub fn link(
   replay = Replay(ranked, taken, land.size, subsidy.size)
   pairs =
     taken.map(offer => Pair { offer, more_links_if_reversed: replay.more_links_if_reversed(offer) })
-  with_common_parcel = evidence.with_common_parcel(owners, claimants)
+  located = locate(verdicts, owners, claimants)
+  with_common_parcel = evidence.with_common_parcel(owners.profiles, claimants.profiles)
   Linkage { land, subsidy, pairs, located, with_common_parcel }
 }
 
-// The pairs that are said to be the same, and the undecided ones that score 40 or more.
-fn all_offers(
-  land: [Holding],
-  subsidy: [Holding],
-  owners: [Profile],
-  claimants: [Profile],
-  verdicts: Verdicts,
-  located: [Located],
-) -> List<Offer> {
-  proved require owners.size == land.size and claimants.size == subsidy.size
-  proved require records(located, verdicts, land, subsidy)
+fn locate(verdicts: Verdicts, land: Side, subsidy: Side) -> List<Located> {
+  claim records(result, verdicts, land.holdings, subsidy.holdings)
 
-  claim every offer in result {
-    has_own_evidence(offer, owners, claimants)
-      and follows(offer, verdicts.about(land[offer.land].id, subsidy[offer.subsidy].id))
-  }
-
-  claim every i, owner in owners {
-    every j, claimant in claimants {
-      if evidence.compare(owner, claimant) is some(found)
-          and verdicts.about(land[i].id, subsidy[j].id) is none {
-        result.has(Offer { land: i, subsidy: j, evidence: found })
-      }
-    }
-  }
-
-  claim every one in located {
-    if one.is_applied() and one.verdict is :same {
-      any offer in result {
-        offer.is_confirmed and one.land == offer.land and one.subsidy == offer.subsidy
-      }
-    }
-  }
-
-  var offered = offers.candidates(owners, claimants)
-  offered.retain(offer => verdicts.about(land[offer.land].id, subsidy[offer.subsidy].id) is none)
-  offered + confirmed(located, owners, claimants)
-}
-
-fn locate(verdicts: Verdicts, land: [Holding], subsidy: [Holding]) -> List<Located> {
-  claim records(result, verdicts, land, subsidy)
-
-  (in_land, in_subsidy) = (positions(land), positions(subsidy))
   verdicts.by_pair.map((ids, verdict) => {
-    Located { ids, verdict, land: in_land.get(ids.land), subsidy: in_subsidy.get(ids.subsidy) }
+    Located {
+      ids,
+      verdict,
+      land: land.position_of(ids.land),
+      subsidy: subsidy.position_of(ids.subsidy),
+    }
   })
 }
 
-fn positions(holdings: [Holding]) -> Map<Text, Size> {
-  claim every id, at in result { at < holdings.size and holdings[at].id == id }
-  claim every holding in holdings { result.has(holding.id) }
-
-  var by_id = Map<Text, Size>()
-  for at, holding in holdings { by_id[holding.id] = at }
-  by_id
-}
-
-fn confirmed(located: [Located], owners: [Profile], claimants: [Profile]) -> List<Offer> {
-  claim every offer in result {
-    offer.is_confirmed and has_own_evidence(offer, owners, claimants) and any one in located {
-      one.verdict is :same and one.land == offer.land and one.subsidy == offer.subsidy
-    }
-  }
-
-  claim every one in located {
-    if one.is_applied() and one.verdict is :same {
-      any offer in result { one.land == offer.land and one.subsidy == offer.subsidy }
-    }
-  }
-
-  located.filter_map(decision => {
-    if decision.verdict is :different { return none }
-    (i, j) = (try decision.land, try decision.subsidy)
-    found = evidence.in_full(owners[i], claimants[j])
-    Offer { land: i, subsidy: j, evidence: found, is_confirmed: true }
-  })
-}
-
-pub spec fn records(
+spec fn records(
   located: [Located],
   verdicts: Verdicts,
   land: [Holding],
@@ -211,11 +146,6 @@ pub spec fn records(
       and is_place_of(one.ids.land, one.land, land)
       and is_place_of(one.ids.subsidy, one.subsidy, subsidy)
   }
-}
-
-spec fn is_place_of(id: Str, place: Size?, holdings: [Holding]) -> Bool {
-  at = place else return holdings.all(holding => holding.id != id)
-  at < holdings.size and holdings[at].id == id
 }
 
 pub fn Linkage.link_count(self) -> Size {
@@ -243,11 +173,8 @@ pub fn Linkage.open_pairs(self) -> Map<(Size, Size), OpenReason> {
   // A near miss may have a common parcel too, and is then shown as a near miss.
   for pair in @pairs {
     if not pair.is_doubt() { continue }
-    open[(pair.offer.land, pair.offer.subsidy)] = if pair.is_link() {
-      :weak_link
-    } else {
-      :near_miss
-    }
+    positions = (pair.offer.land, pair.offer.subsidy)
+    open[positions] = if pair.is_link() { :weak_link } else { :near_miss }
   }
 
   open

@@ -1,6 +1,7 @@
 // Finds the holdings of a village that might be paired, and chooses among rivals.
-import ./decisions { Verdict }
+import ./decisions { Verdict, Verdicts }
 import ./evidence { Evidence, Profile, link_score }
+import ./side { Side }
 
 // Two holdings that might be one farm, by their positions in the land list and the subsidy list.
 pub data Offer {
@@ -18,11 +19,65 @@ pub fn Offer.is_link(self) -> Bool {
 }
 
 // A clerk's word comes ahead of any score.
-pub fn Offer.rank(self) -> Int {
+fn Offer.rank(self) -> Int {
   if @is_confirmed { 101 } else { @evidence.score() }
 }
 
-pub fn candidates(owners: [Profile], claimants: [Profile]) -> List<Offer> {
+// The pairs that are said to be the same, and then the undecided ones that score 40 or more, from
+// the highest score down.
+pub fn ranked(land: Side, subsidy: Side, verdicts: Verdicts) -> List<Offer> {
+  claim every later in 0..result.size {
+    every earlier in 0..later { result[earlier].rank() >= result[later].rank() }
+  }
+
+  claim every offer in result {
+    has_own_evidence(offer, land.profiles, subsidy.profiles)
+      and follows(
+        offer,
+        verdicts.about(land.holdings[offer.land].id, subsidy.holdings[offer.subsidy].id),
+      )
+  }
+
+  claim every i, owner in land.profiles {
+    every j, claimant in subsidy.profiles {
+      if evidence.compare(owner, claimant) is some(found)
+          and verdicts.about(land.holdings[i].id, subsidy.holdings[j].id) is none {
+        result.has(Offer { land: i, subsidy: j, evidence: found })
+      }
+    }
+  }
+
+  claim confirms_all(result, land, subsidy, verdicts)
+
+  var offered = candidates(land.profiles, subsidy.profiles)
+  offered.retain(
+    offer => verdicts.about(land.holdings[offer.land].id, subsidy.holdings[offer.subsidy].id)
+      is none
+  )
+  offered.append(confirmed(land, subsidy, verdicts))
+  offered.sort_by_int(offer => -offer.rank())
+  offered
+}
+
+fn confirmed(land: Side, subsidy: Side, verdicts: Verdicts) -> List<Offer> {
+  claim every offer in result {
+    offer.is_confirmed
+      and has_own_evidence(offer, land.profiles, subsidy.profiles)
+      and verdicts.about(land.holdings[offer.land].id, subsidy.holdings[offer.subsidy].id)
+        is some(:same)
+  }
+
+  claim confirms_all(result, land, subsidy, verdicts)
+
+  verdicts.by_pair.filter_map((ids, verdict) => {
+    if verdict is :different { return none }
+    (i, j) = (try land.position_of(ids.land), try subsidy.position_of(ids.subsidy))
+    found = evidence.in_full(land.profiles[i], subsidy.profiles[j])
+    Offer { land: i, subsidy: j, evidence: found, is_confirmed: true }
+  })
+}
+
+fn candidates(owners: [Profile], claimants: [Profile]) -> List<Offer> {
   claim every offer in result {
     has_own_evidence(offer, owners, claimants) and follows(offer, none)
   }
@@ -77,6 +132,20 @@ pub fn one_to_one(ranked: [Offer]) -> List<Offer> {
   }
 
   kept
+}
+
+// There's a confirmed offer for each pair that's said to be the same, if both its holdings were
+// read.
+spec fn confirms_all(offered: [Offer], land: Side, subsidy: Side, verdicts: Verdicts) -> Bool {
+  every ids, verdict in verdicts.by_pair {
+    if verdict is :same
+        and land.position_of(ids.land) is some(i)
+        and subsidy.position_of(ids.subsidy) is some(j) {
+      any offer in offered {
+        offer.is_confirmed and offer.land == i and offer.subsidy == j
+      }
+    }
+  }
 }
 
 pub spec fn has_own_evidence(offer: Offer, owners: [Profile], claimants: [Profile]) -> Bool {

@@ -1,7 +1,7 @@
 // Clerks' decisions on whether two holdings are one farm. A `Decision` is one row of a file,
 // `Verdicts` are one village's, and `Decisions` are every village's.
 import csv
-import ./frame { trimmed }
+import ./spelling { trimmed }
 
 pub type Verdict = same | different
 

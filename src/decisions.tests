@@ -1,3 +1,5 @@
+import ./frame
+
 const header = "village,land_id,subsidy_id,decision\n"
 
 // Each decision that's kept, as village:land:subsidy:verdict.

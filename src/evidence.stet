@@ -1,7 +1,7 @@
 // Scores the evidence that two holdings are one farm, out of 100 points.
-import unicode
 import ./holding { Hectares, Holding }
 import ./names { Name, Percent }
+import ./parcels { parcel_keys }
 
 // Identical parcels are enough for a link, since an owner and a tenant may register the same farm.
 // A name and a size aren't enough if the parcels differ, since a village has namesakes.
@@ -33,16 +33,17 @@ pub data Evidence { parcels: Percent?, name: Percent, size: Percent? }
 pub fn profiles(holdings: [Holding]) -> List<Profile> {
   claim result.size == holdings.size
 
+  keys = holdings.map(holding => parcel_keys(holding.parcels))
   var holders = Map<Text, Int>()
-  for holding in holdings {
-    for parcel in parcel_keys(holding) { holders.increment(parcel) }
+  for of_holding in keys {
+    for parcel in of_holding { holders.increment(parcel) }
   }
 
-  holdings.map(holding => Profile {
-    parcels: parcel_keys(holding).filter(parcel => holders.get(parcel) == 1),
-    shared_parcels: parcel_keys(holding).filter(parcel => holders.get(parcel) != 1),
-    name: Name(holding.holder else ""),
-    hectares: holding.hectares,
+  List.filled_by(holdings.size, i => Profile {
+    parcels: keys[i].filter(parcel => holders.get(parcel) == 1),
+    shared_parcels: keys[i].filter(parcel => holders.get(parcel) != 1),
+    name: Name(holdings[i].holder else ""),
+    hectares: holdings[i].hectares,
   })
 }
 
@@ -61,52 +62,6 @@ pub fn with_common_parcel(owners: [Profile], claimants: [Profile]) -> Set<(Size,
   }
 
   pairs
-}
-
-fn parcel_keys(holding: Holding) -> Set<Text> {
-  Set.of(holding.parcels.map(parcel => parcel_key(parcel)).filter(key => not key.is_empty()))
-}
-
-// "AB-012/3" and "ab12.3" are one parcel, but "12/3" and "1/23" aren't, so a gap only matters
-// between two numbers.
-fn parcel_key(written: Str) -> Text {
-  text = with_ascii_digits(names.visible(written))
-
-  // Without a space, "12²" would be made plain as 122.
-  spaced = runs(text, c => unicode.category(c) is :other_number).join(" ")
-
-  var parts = List<Text>()
-  for word in names.plain_words(spaced) {
-    for part in runs(word, c => c.is_digit()) {
-      // Zeros before a letter only pad it, as in "0A".
-      while not part[0].is_digit() and parts.last() is some("0") { _ = parts.pop() }
-      parts.push(without_leading_zeros(part))
-    }
-  }
-
-  var key = ""
-  for part in parts {
-    if part[0].is_digit() and key.bytes.last() is some('0'..='9') { key.push('/') }
-    key.add(part)
-  }
-
-  key
-}
-
-fn with_ascii_digits(text: Str) -> Text {
-  if text.is_ascii() { return text }
-  Text.from_chars(text.char_list().map(c => {
-    if unicode.digit_value(c) is some(value) { Char('0' + u8(value)) } else { c }
-  }))
-}
-
-// Cuts text wherever the test's answer changes.
-fn runs(text: Str, is_of_kind: fn(Char) -> Bool) -> List<Text> {
-  text.char_list().chunks_by(is_of_kind).map(run => Text.from_chars(run))
-}
-
-fn without_leading_zeros(part: Str) -> Text {
-  if part.bytes.all(byte => byte == '0') { "0" } else { part[part.skip(0, "0")..] }
 }
 
 // The evidence for any pair, however low it scores.

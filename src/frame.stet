@@ -1,6 +1,6 @@
 // The sampling frame: the census unit's own list of every village, and the region that it's in.
 import csv
-import unicode
+import ./spelling { trimmed }
 
 pub data Region { name: Text, villages: List<Text> }
 
@@ -18,11 +18,6 @@ pub FrameError is Shown {
       :repeated_village(code) => "the village {code} is listed twice"
     }
   }
-}
-
-// Trims spaces of every kind, and Unicode's format characters, such as a zero-width space.
-pub fn trimmed(cell: Str) -> Str {
-  unicode.trim_where(cell, c => c.is_space() or unicode.category(c) is :format)
 }
 
 type Cell = Text where not trimmed(it).is_empty(), "can't be blank"

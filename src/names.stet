@@ -1,6 +1,5 @@
 // How alike two holders' names are, allowing for case, accents, word order, initials and typos.
-import text_search
-import unicode
+import ./spelling { plain_words }
 
 pub type Percent = Int where 0 <= it <= 100
 
@@ -12,21 +11,6 @@ pub type Name { words: List<List<Char>>, unspaced: Text }
 pub fn Name.new(written: Str) -> Name {
   words = plain_words(written)
   Name { words: words.map(word => word.char_list()), unspaced: words.join("") }
-}
-
-// Drops Unicode's format characters, such as a zero-width space.
-pub fn visible(text: Str) -> Text {
-  if text.is_ascii() { return text }
-  Text.from_chars(text.char_list().filter(c => unicode.category(c) is not :format))
-}
-
-// Splits text at spaces and punctuation, and drops its case, accents and format characters.
-pub fn plain_words(text: Str) -> List<Text> {
-  folded = text_search.fold(unicode.nfkc(visible(text)))
-  unicode
-    .split_where(folded, c => c.is_space() or unicode.is_punctuation_or_symbol(c))
-    .filter(word => not word.is_empty())
-    .map(word => Text(word))
 }
 
 // Pairs each word of either name with the closest word of the other, and takes the average. Every

@@ -2,9 +2,9 @@
 import csv
 import ./decisions { Ids, Verdict }
 import ./evidence
-import ./frame { trimmed }
 import ./holding { Holding }
 import ./linkage { OpenReason }
+import ./spelling { trimmed }
 import ./survey { Survey, Village }
 
 const columns: List<Text> = [

@@ -28,6 +28,12 @@ pub fn read_decisions(files: [cli.File], regions: [Region]) -> Decisions? {
   codes = frame.village_codes(regions)
   first = read_file(files[0], codes)
   later = files[1..].map(file => read_file(file, codes))
+  prove every at in 1..files.size {
+    any read_file(given, _) returned in_file {
+      identical(given, files[at]) and identical(in_file, later[at - 1])
+    }
+  }
+
   decisions.joined(first, later, codes) catch e {
     fail Failure.bad_input("the files of decisions clash: {e}")
   }

@@ -153,6 +153,12 @@ pub fn joined(take first: Decisions, later: [Decisions], codes: Set<Text>) -> De
     result.rows == (old first).rows + later.flat_map(file => file.rows)
   }
 
+  claim if succeeds {
+    every file in later {
+      every decision in file.rows { is_kept(decision, result.by_village) }
+    }
+  }
+
   claim if succeeds and (old first).are_within(codes) { result.are_within(codes) }
 
   for file in later { first.add_rows(file.rows, codes) }

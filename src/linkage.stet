@@ -116,6 +116,8 @@ pub fn link(
   replay = Replay(ranked, taken, land.size, subsidy.size)
   pairs =
     taken.map(offer => Pair { offer, more_links_if_reversed: replay.more_links_if_reversed(offer) })
+  prove pairs.map(pair => pair.offer) == taken
+
   located = locate(verdicts, owners, claimants)
   with_common_parcel = evidence.with_common_parcel(owners.profiles, claimants.profiles)
   Linkage { land, subsidy, pairs, located, with_common_parcel }

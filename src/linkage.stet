@@ -12,7 +12,11 @@ pub data Pair {
   more_links_if_reversed: Int,  // in its village, if this pair alone were decided the other way
 }
 
-pub fn Pair.is_link(self) -> Bool { @offer.is_link() }
+pub fn Pair.is_link(self) -> Bool {
+  claim result == (@offer.is_confirmed or @offer.evidence.score() >= 55)
+
+  @offer.is_link()
+}
 
 // A weak link or a near miss.
 pub fn Pair.is_doubt(self) -> Bool {

@@ -50,10 +50,10 @@ pub fn ranked(land: Side, subsidy: Side, verdicts: Verdicts) -> List<Offer> {
   claim confirms_all(result, land, subsidy, verdicts)
 
   var offered = candidates(land.profiles, subsidy.profiles)
-  offered.retain(
-    offer => verdicts.about(land.holdings[offer.land].id, subsidy.holdings[offer.subsidy].id)
-      is none
-  )
+  offered.retain(offer => {
+    verdicts.about(land.holdings[offer.land].id, subsidy.holdings[offer.subsidy].id) is none
+  })
+
   offered.append(confirmed(land, subsidy, verdicts))
   offered.sort_by_int(offer => -offer.rank())
   offered

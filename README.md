@@ -116,7 +116,8 @@ up to `total`. Without `revision`, a change between two pages can skip a holding
   ends with the assumptions. `estimate` prints it whole, and exits with 0 only if there's no warning.
 
 The proofs begin at the decoded pages, and end at the figures and the sheet's rows. They believe a
-register's total, and take as given how well two holdings agree.
+register's total, and take as given which holdings can be read and how well two of them agree.
+"Distinct farms" takes the links to be right.
 
 The rest is only tested, by `stet test --scripts`:
 - The tests cover reading the options and the files' rows, the fairness of the draw, and the calls,
